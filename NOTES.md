@@ -1,0 +1,15 @@
+# Notes
+
+## Open questions
+1. **Should a bad reading be able to hold up a suspension or a closure?** SPEC.md gates every transition on the current stage's form, so it does. An isolated or suspended permit whose gas test fails stays where it is, with no work allowed, and can't even be closed until a test passes. Gas limits on an *active* form would be dangerous, since they'd keep a permit active just when work has to stop. So the standard active form has none, but nothing stops a site from declaring some.
+2. **Which fields and limits does each form have?** SPEC.md gives none. So a site can declare its own forms, and the package comes with a standard set. Its limits (oxygen 19.5% to 23.5%, flammable gas at most 5.0% of the lower explosive limit) are our choice, and need a safety engineer's approval.
+3. **When is the closed stage's form filled in?** Each stage has a form, but a closed permit never changes. So that form is handed in with the request to close, and is checked along with the current stage's.
+4. **Which stages can be suspended or closed?** We take it that any open permit can be closed, even a suspended one, and that an issued, isolated or active one can be suspended.
+
+## Rules that always hold
+1. A permit never moves while a rule on its current stage's form is unmet.
+2. A refusal tells me every rule that's unmet, and leaves my permit exactly as it was.
+3. Work never starts before isolation has been recorded.
+4. A suspended permit resumes only to the stage that it was suspended from.
+5. A closed permit never changes again.
+6. With the standard forms, no gas reading can keep me from suspending work that's under way.
