@@ -1,0 +1,105 @@
+// Checks a form against the rules that its type declares.
+//
+//     pub data GasTest { oxygen: Int? = none, methane: Int? = none }
+//     GasTest is Form { oxygen as required.between(195, 235), methane as optional.at_most(5) }
+//
+// The rules are notes and not `where` conditions, because a form that breaks them has to be able to
+// exist, so that everything that's wrong with it can be reported.
+
+pub module
+
+must be proved
+must only panic explicitly
+
+import type_parts { Optional }
+
+// What a form asks of one field. Both bounds are inclusive.
+pub data Rule { is_required: Bool, low: Int? = none, high: Int? = none }
+
+pub const required: Rule = Rule { is_required: true }
+pub const optional: Rule = Rule { is_required: false }
+
+pub fn Rule.at_least(self, low: Int) -> Rule { Rule { ..self, low } }
+pub fn Rule.at_most(self, high: Int) -> Rule { Rule { ..self, high } }
+pub fn Rule.between(self, low: Int, high: Int) -> Rule { Rule { ..self, low, high } }
+
+pub type Problem = missing | too_low(found: Int, low: Int) | too_high(found: Int, high: Int)
+
+// A rule that a field doesn't meet. `field` is a path, such as "isolated.gas_test.oxygen".
+pub data Fault { field: Text, problem: Problem }
+
+Fault is Shown {
+  fn text(self) -> Text {
+    match @problem {
+      :missing => "{@field} is missing"
+      :too_low(found, low) => "{@field} is {found}, but must be at least {low}"
+      :too_high(found, high) => "{@field} is {found}, but must be at most {high}"
+    }
+  }
+}
+
+// A form, or anything that can be a field of one.
+pub trait Form reads {
+  note Rule
+
+  faults(self, rule: Rule, field: Str) -> List<Fault> uses nothing
+    claim result.is_empty() == @meets(rule)
+
+  spec meets(self, rule: Rule) -> Bool
+}
+
+// Lists every rule that a form doesn't meet, in the order of its fields. Each path starts with
+// `name`.
+pub fn find_faults(form: any Form, name: Str) -> List<Fault> {
+  claim result.is_empty() == form.meets(required)
+
+  form.faults(required, name)
+}
+
+// A field that declares no rule is required, so that forgetting one can't let a blank through.
+every record of Form is Form {
+  fn faults(self, _rule: Rule, field: Str) -> List<Fault> {
+    var found = List<Fault>()
+    for part in Self {
+      found.append(self[part].faults(part.note else required, "{field}.{part.name}"))
+    }
+
+    found
+  }
+
+  spec fn meets(self, _rule: Rule) -> Bool {
+    for part in Self {
+      if not self[part].meets(part.note else required) { return false }
+    }
+
+    true
+  }
+}
+
+Optional<T: Form> is Form {
+  fn faults(self, rule: Rule, field: Str) -> List<Fault> {
+    if self is some(value) { value.faults(rule, field) } else { faults_of_blank(rule, field) }
+  }
+
+  spec fn meets(self, rule: Rule) -> Bool {
+    if self is some(value) { value.meets(rule) } else { not rule.is_required }
+  }
+}
+
+Int is Form {
+  fn faults(self, rule: Rule, field: Str) -> List<Fault> {
+    if rule.low is some(low) and self < low {
+      [Fault { field, problem: :too_low(self, low) }]
+    } else if rule.high is some(high) and self > high {
+      [Fault { field, problem: :too_high(self, high) }]
+    } else {
+      []
+    }
+  }
+
+  spec fn meets(self, rule: Rule) -> Bool { (rule.low else self) <= self <= (rule.high else self) }
+}
+
+fn faults_of_blank(rule: Rule, field: Str) -> List<Fault> {
+  if rule.is_required { [Fault { field, problem: :missing }] } else { [] }
+}

@@ -1,0 +1,43 @@
+fn messages(form: any Form) -> List<Text> { find_faults(form, "form").map(fault => "{fault}") }
+
+data Air { oxygen: Int? = none, methane: Int? = none, airflow: Int? = none }
+
+Air is Form {
+  oxygen as required.between(195, 235)
+  methane as optional.at_most(5)
+  airflow as optional.at_least(1)
+}
+
+test "both ends of a range are inside it" {
+  expect messages(Air { oxygen: each(195, 235), methane: 5, airflow: 1 }) == []
+  expect messages(Air { oxygen: 194 }) == ["form.oxygen is 194, but must be at least 195"]
+  expect messages(Air { oxygen: 236 }) == ["form.oxygen is 236, but must be at most 235"]
+}
+
+test "a side with no bound takes any number" {
+  expect messages(Air { oxygen: 209, methane: Int.min_value(), airflow: Int.max_value() }) == []
+}
+
+test "only a required field has to be filled in" {
+  expect messages(Air {}) == ["form.oxygen is missing"]
+}
+
+test "every unmet rule is listed, in the order of the fields" {
+  expect find_faults(Air { methane: 6, airflow: 0 }, "air") == [
+    Fault { field: "air.oxygen", problem: :missing },
+    Fault { field: "air.methane", problem: :too_high(6, 5) },
+    Fault { field: "air.airflow", problem: :too_low(0, 1) },
+  ]
+}
+
+data Vessel { top: Air? = none, bottom: Air? = none, depth: Int? = none }
+Vessel is Form { top as required, bottom as optional }
+
+test "a field that declares no rule is required" {
+  expect messages(Vessel { top: Air { oxygen: 209 } }) == ["form.depth is missing"]
+}
+
+test "a section that's filled in follows its own rules, even if it's optional" {
+  expect messages(Vessel { bottom: Air {}, depth: 3 })
+    == ["form.top is missing", "form.bottom.oxygen is missing"]
+}
