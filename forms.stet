@@ -11,7 +11,7 @@ pub module
 must be proved
 must only panic explicitly
 
-import type_parts { Optional }
+import type_parts { Nothing, Optional }
 
 // What a form asks of one field. Both bounds are inclusive.
 pub data Rule { is_required: Bool, low: Int? = none, high: Int? = none }
@@ -86,6 +86,26 @@ Optional<T: Form> is Form {
   }
 }
 
+// A required list needs at least one item. The list's rule also applies to each item.
+List<T: Form> is Form {
+  fn faults(self, rule: Rule, field: Str) -> List<Fault> {
+    if @is_empty() { return faults_of_blank(rule, field) }
+
+    var found = List<Fault>()
+    for index, item in self {
+      invariant found.is_empty() == every done in 0..index { self[done].meets(rule) }
+
+      found.append(item.faults(rule, "{field}[{index}]"))
+    }
+
+    found
+  }
+
+  spec fn meets(self, rule: Rule) -> Bool {
+    (@size > 0 or not rule.is_required) and every item in self { item.meets(rule) }
+  }
+}
+
 Int is Form {
   fn faults(self, rule: Rule, field: Str) -> List<Fault> {
     if rule.low is some(low) and self < low {
@@ -98,6 +118,30 @@ Int is Form {
   }
 
   spec fn meets(self, rule: Rule) -> Bool { (rule.low else self) <= self <= (rule.high else self) }
+}
+
+// Whitespace isn't a signature.
+Text is Form {
+  fn faults(self, rule: Rule, field: Str) -> List<Fault> {
+    if @is_blank() { faults_of_blank(rule, field) } else { [] }
+  }
+
+  spec fn meets(self, rule: Rule) -> Bool { not (rule.is_required and @is_blank()) }
+}
+
+// A Bool is a box to tick, so a required one has to be true.
+Bool is Form {
+  fn faults(self, rule: Rule, field: Str) -> List<Fault> {
+    if self { [] } else { faults_of_blank(rule, field) }
+  }
+
+  spec fn meets(self, rule: Rule) -> Bool { self or not rule.is_required }
+}
+
+// A choice from a list, where every case is a valid answer.
+every variant of Nothing is Form {
+  fn faults(self, _rule: Rule, _field: Str) -> List<Fault> { [] }
+  spec fn meets(self, _rule: Rule) -> Bool { true }
 }
 
 fn faults_of_blank(rule: Rule, field: Str) -> List<Fault> {

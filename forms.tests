@@ -41,3 +41,44 @@ test "a section that's filled in follows its own rules, even if it's optional" {
   expect messages(Vessel { bottom: Air {}, depth: 3 })
     == ["form.top is missing", "form.bottom.oxygen is missing"]
 }
+
+type Shift = day | night
+
+data Briefing {
+  leader: Text = "Ana",
+  remarks: Text = "",
+  is_understood: Bool = true,
+  has_radio: Bool = false,
+  shift: Shift? = :day,
+}
+
+Briefing is Form { remarks as optional, has_radio as optional }
+
+test "optional text may be blank, and an optional box unticked" {
+  expect messages(Briefing {}) == []
+}
+
+test "text that's only whitespace is missing" {
+  leader = each("", " \t\n", "\u{a0}", "\u{200b}")
+  expect messages(Briefing { leader }) == ["form.leader is missing"]
+}
+
+test "a required box has to be ticked, and a required choice made" {
+  expect messages(Briefing { is_understood: false, shift: none })
+    == ["form.is_understood is missing", "form.shift is missing"]
+}
+
+data Survey { samples: List<Air> = [], toxic: List<Int> = [] }
+Survey is Form { samples as required, toxic as optional.at_most(10) }
+
+test "a required list can't be empty" { expect messages(Survey {}) == ["form.samples is missing"] }
+
+test "each item of a list is checked, and is named by its position" {
+  survey = Survey { samples: [Air { oxygen: 209 }, Air {}, Air { oxygen: 0 }], toxic: [11, 10, 12] }
+  expect messages(survey) == [
+    "form.samples[1].oxygen is missing",
+    "form.samples[2].oxygen is 0, but must be at least 195",
+    "form.toxic[0] is 11, but must be at most 10",
+    "form.toxic[2] is 12, but must be at most 10",
+  ]
+}
