@@ -11,7 +11,7 @@ pub module
 must be proved
 must only panic explicitly
 
-import type_parts { Nothing, Optional }
+import type_parts { Nothing, Optional, Refused }
 
 // What a form asks of one field. Both bounds are inclusive.
 pub data Rule { is_required: Bool, low: Int? = none, high: Int? = none }
@@ -42,6 +42,13 @@ Fault is Shown {
 pub trait Form reads {
   note Rule
 
+  else "A form's field can be an Int, a Text, a Bool, a choice, a form, or a List or optional of those."
+
+  const takes_bounds: Bool = false
+
+  // The build works this out for each form, and stops if it fails.
+  const has_usable_rules: Bool = true
+
   faults(self, rule: Rule, field: Str) -> List<Fault> uses nothing
     claim result.is_empty() == @meets(rule)
 
@@ -58,7 +65,11 @@ pub fn find_faults(form: any Form, name: Str) -> List<Fault> {
 
 // A field that declares no rule is required, so that forgetting one can't let a blank through.
 every record of Form is Form {
+  has_usable_rules = check_rules<Self>()
+
   fn faults(self, _rule: Rule, field: Str) -> List<Fault> {
+    _ = Self.has_usable_rules  // For a generic form, the build only works it out if it's named.
+
     var found = List<Fault>()
     for part in Self {
       found.append(self[part].faults(part.note else required, "{field}.{part.name}"))
@@ -76,7 +87,25 @@ every record of Form is Form {
   }
 }
 
+// Refuses bounds that would be ignored, or that no number could meet.
+fn check_rules<R: record of Form>() -> Bool {
+  for part<F> in R {
+    rule = part.note else required
+    if (rule.low is not none or rule.high is not none) and not F.takes_bounds {
+      fail Refused { message: "`{part.name}` has bounds, but isn't a number.", at: part.place }
+    }
+
+    if rule.low is some(low) and rule.high is some(high) and low > high {
+      fail Refused { message: "`{part.name}` can't be between {low} and {high}.", at: part.place }
+    }
+  }
+
+  true
+}
+
 Optional<T: Form> is Form {
+  takes_bounds = T.takes_bounds
+
   fn faults(self, rule: Rule, field: Str) -> List<Fault> {
     if self is some(value) { value.faults(rule, field) } else { faults_of_blank(rule, field) }
   }
@@ -88,6 +117,8 @@ Optional<T: Form> is Form {
 
 // A required list needs at least one item. The list's rule also applies to each item.
 List<T: Form> is Form {
+  takes_bounds = T.takes_bounds
+
   fn faults(self, rule: Rule, field: Str) -> List<Fault> {
     if @is_empty() { return faults_of_blank(rule, field) }
 
@@ -107,6 +138,8 @@ List<T: Form> is Form {
 }
 
 Int is Form {
+  takes_bounds = true
+
   fn faults(self, rule: Rule, field: Str) -> List<Fault> {
     if rule.low is some(low) and self < low {
       [Fault { field, problem: :too_low(self, low) }]

@@ -82,3 +82,29 @@ test "each item of a list is checked, and is named by its position" {
     "form.toxic[2] is 12, but must be at most 10",
   ]
 }
+
+// These are generic, since otherwise their rules would stop these tests from being built.
+data Bounded<T: Owned> { entry: T }
+Bounded<T: Form> is Form { entry as required.between(5, 5) }
+
+data Backward<T: Owned> { entry: T }
+Backward<T: Form> is Form { entry as required.between(235, 195) }
+
+test "only numbers can have bounds" {
+  expect check_rules<Bounded<List<Int?>>>()
+
+  expect check_rules<Bounded<Text?>>() fails Refused {
+    message: "`entry` has bounds, but isn't a number.",
+    ..,
+  }
+
+  expect check_rules<Bounded<List<Bool>>>() fails Refused { .. }
+  expect check_rules<Bounded<Air>>() fails Refused { .. }
+}
+
+test "bounds that no number could meet are refused" {
+  expect check_rules<Backward<Int>>() fails Refused {
+    message: "`entry` can't be between 235 and 195.",
+    ..,
+  }
+}
