@@ -1,5 +1,129 @@
 // Drives work permits through issue, isolation, suspension and closure.
+//
+// A permit leaves a stage only by handing in that stage's form, and only if the form meets every
+// rule that its type declares. standard.stet has a set of forms, or a site can declare its own.
 
 pub module
 
 must be proved
+must only panic explicitly
+
+import ./forms { Fault, Form, find_faults }
+
+pub type Stage = issued | isolated | active | suspended | closed
+
+// The type of form that a site uses at each stage.
+pub trait StageForms {
+  type Issued: Form + Owned + Copy
+  type Isolated: Form + Owned + Copy
+  type Active: Form + Owned + Copy
+  type Suspended: Form + Owned + Copy
+  type Closed: Form + Owned + Copy
+}
+
+// The form of the stage that a permit is leaving.
+pub type StageForm<Site: StageForms> =
+  | issued(Site.Issued)
+  | isolated(Site.Isolated)
+  | active(Site.Active)
+  | suspended(Site.Suspended)
+
+// `close` carries the closed stage's form, which couldn't be added once the permit was closed.
+pub type Transition<Site: StageForms> = isolate | activate | suspend | resume | close(Site.Closed)
+
+// A transition that happened, and the form that was accepted for it.
+pub data Step<Site: StageForms> { transition: Transition<Site>, form: StageForm<Site> }
+
+// `not_allowed` and `wrong_form` hold the stage that the permit is at.
+pub type Unmet = already_closed | not_allowed(Stage) | wrong_form(Stage) | field(Fault)
+
+pub data Refusal { unmet: List<Unmet> }
+
+pub type Permit<Site: StageForms> {
+  pub readonly stage: Stage,
+  pub readonly suspended_from: Stage?,
+  pub readonly history: List<Step<Site>>,
+}
+
+pub fn Permit.issue() -> Permit<Site> {
+  Permit { stage: :issued, suspended_from: none, history: [] }
+}
+
+// Hands in the current stage's form and moves the permit, or else refuses and changes nothing.
+pub fn Permit.attempt(edit self, take transition: Transition<Site>, take form: StageForm<Site>)
+    fails Refusal {
+  unmet = @unmet_rules(transition, form)
+  if not unmet.is_empty() { fail Refusal { unmet } }
+
+  next = @next_stage(transition) else never
+  @suspended_from = if next is :suspended { @stage } else { none }
+  @stage = next
+  @history.push(Step { transition, form })
+}
+
+// Lists what `attempt` would refuse, without moving the permit.
+pub fn Permit.unmet_rules(
+  self,
+  transition: Transition<Site>,
+  form: StageForm<Site>,
+) -> List<Unmet> {
+  if @stage is :closed { return [:already_closed] }
+
+  var unmet = List<Unmet>()
+  if @next_stage(transition) is none { unmet.push(:not_allowed(@stage)) }
+  if form.stage() == @stage {
+    unmet.append(as_unmet(form.faults()))
+  } else {
+    unmet.push(:wrong_form(@stage))
+  }
+
+  if transition is :close(closure) { unmet.append(as_unmet(find_faults(closure, "closed"))) }
+  unmet
+}
+
+// Returns where a transition leads, or none if it isn't allowed at this stage.
+pub fn Permit.next_stage(self, transition: Transition<Site>) -> Stage? {
+  match transition {
+    :isolate if @stage is :issued => :isolated
+    :activate if @stage is :isolated => :active
+    :suspend if @stage is :issued | :isolated | :active => :suspended
+    :resume => @suspended_from
+    :close(_) if @stage is not :closed => :closed
+    else => none
+  }
+}
+
+pub fn StageForm.stage(self) -> Stage {
+  match self {
+    :issued(_) => :issued
+    :isolated(_) => :isolated
+    :active(_) => :active
+    :suspended(_) => :suspended
+  }
+}
+
+pub fn StageForm.faults(self) -> List<Fault> {
+  match self {
+    :issued(form) => find_faults(form, "issued")
+    :isolated(form) => find_faults(form, "isolated")
+    :active(form) => find_faults(form, "active")
+    :suspended(form) => find_faults(form, "suspended")
+  }
+}
+
+fn as_unmet(faults: [Fault]) -> List<Unmet> { faults.map(fault => Unmet.field(fault)) }
+
+Unmet is Shown {
+  fn text(self) -> Text {
+    match self {
+      :already_closed => "the permit is closed"
+      :not_allowed(stage) => "that transition isn't allowed while the permit is {stage}"
+      :wrong_form(stage) => "the form isn't the one for the {stage} stage"
+      :field(fault) => "{fault}"
+    }
+  }
+}
+
+Refusal is Shown {
+  fn text(self) -> Text { @unmet.map(rule => "{rule}").join("; ") }
+}
