@@ -8,7 +8,7 @@ pub module
 must be proved
 must only panic explicitly
 
-import ./forms { Fault, Form, find_faults }
+import ./forms { Fault, Form, find_faults, required }
 
 pub type Stage = issued | isolated | active | suspended | closed
 
@@ -44,14 +44,57 @@ pub type Permit<Site: StageForms> {
   pub readonly suspended_from: Stage?,
   pub readonly history: List<Step<Site>>,
 }
+  // Every form on record met its rules.
+  claim every step in @history { step.form.is_complete() }
+
+  // Work never starts, or stands ready to resume, before isolation has been recorded.
+  claim if @stage is :active or @suspended_from is some(:active) {
+    any step in @history { step.form is :isolated(_) }
+  }
+
+  claim (@suspended_from is not none) == (@stage is :suspended)
+  claim if @suspended_from is some(from) {
+    (from is :issued | :isolated | :active)
+      and @history.last() is some(step)
+      and step.form.stage() == from
+  }
+
+  // A closed permit never changes again.
+  claim every method {
+    if old @stage is :closed { identical(self, old self) }
+  }
 
 pub fn Permit.issue() -> Permit<Site> {
+  claim result.stage is :issued and result.history.is_empty()
+
   Permit { stage: :issued, suspended_from: none, history: [] }
 }
 
 // Hands in the current stage's form and moves the permit, or else refuses and changes nothing.
 pub fn Permit.attempt(edit self, take transition: Transition<Site>, take form: StageForm<Site>)
     fails Refusal {
+  claim succeeds == (old self).may_take(old transition, old form)
+  claim if fails { identical(self, old self) }
+  claim if fails Refusal { unmet } { unmet == (old self).unmet_rules(old transition, old form) }
+  claim if succeeds {
+    identical(@history, old @history + [Step { transition: old transition, form: old form }])
+  }
+
+  claim if succeeds {
+    match old transition {
+      :isolate => @stage is :isolated
+      :activate => @stage is :active
+      :suspend => @stage is :suspended and @suspended_from == old @stage
+      :resume => @stage == old @suspended_from
+      :close(_) => @stage is :closed
+    }
+  }
+
+  // No transition gets a suspended permit to any other open stage.
+  claim if old @stage is :suspended {
+    @stage == old @suspended_from or @stage is :suspended | :closed
+  }
+
   unmet = @unmet_rules(transition, form)
   if not unmet.is_empty() { fail Refusal { unmet } }
 
@@ -67,6 +110,8 @@ pub fn Permit.unmet_rules(
   transition: Transition<Site>,
   form: StageForm<Site>,
 ) -> List<Unmet> {
+  claim result.is_empty() == @may_take(transition, form)
+
   if @stage is :closed { return [:already_closed] }
 
   var unmet = List<Unmet>()
@@ -126,4 +171,42 @@ Unmet is Shown {
 
 Refusal is Shown {
   fn text(self) -> Text { @unmet.map(rule => "{rule}").join("; ") }
+}
+
+// The claims above are written in terms of these definitions, which are never compiled.
+
+pub spec fn Permit.may_take(self, transition: Transition<Site>, form: StageForm<Site>) -> Bool {
+  is_allowed(transition, @stage)
+    and is_form_for(form, @stage)
+    and form.is_complete()
+    and if transition is :close(closure) { closure.meets(required) }
+}
+
+pub spec fn is_allowed<Site: StageForms>(transition: Transition<Site>, stage: Stage) -> Bool {
+  match stage {
+    :issued => transition is :isolate | :suspend | :close(_)
+    :isolated => transition is :activate | :suspend | :close(_)
+    :active => transition is :suspend | :close(_)
+    :suspended => transition is :resume | :close(_)
+    :closed => false
+  }
+}
+
+pub spec fn is_form_for<Site: StageForms>(form: StageForm<Site>, stage: Stage) -> Bool {
+  match stage {
+    :issued => form is :issued(_)
+    :isolated => form is :isolated(_)
+    :active => form is :active(_)
+    :suspended => form is :suspended(_)
+    :closed => false
+  }
+}
+
+pub spec fn StageForm.is_complete(self) -> Bool {
+  match self {
+    :issued(form) => form.meets(required)
+    :isolated(form) => form.meets(required)
+    :active(form) => form.meets(required)
+    :suspended(form) => form.meets(required)
+  }
 }
