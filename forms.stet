@@ -51,14 +51,20 @@ pub trait Form reads {
 
   faults(self, rule: Rule, field: Str) -> List<Fault> uses nothing
     claim result.is_empty() == @meets(rule)
+    claim every fault: Fault { result.has(fault) == @has_fault(rule, field, fault) }
 
+  // Whether it meets all of its rules.
   spec meets(self, rule: Rule) -> Bool
+
+  // Whether `fault` describes a rule that it breaks.
+  spec has_fault(self, rule: Rule, field: [u8], fault: Fault) -> Bool
 }
 
 // Lists every rule that a form doesn't meet, in the order of its fields. Each path starts with
 // `name`.
 pub fn find_faults(form: any Form, name: Str) -> List<Fault> {
   claim result.is_empty() == form.meets(required)
+  claim every fault: Fault { result.has(fault) == form.has_fault(required, name, fault) }
 
   form.faults(required, name)
 }
@@ -84,6 +90,16 @@ every record of Form is Form {
     }
 
     true
+  }
+
+  spec fn has_fault(self, _rule: Rule, field: [u8], fault: Fault) -> Bool {
+    for part in Self {
+      if self[part].has_fault(part.note else required, field + "." + part.name, fault) {
+        return true
+      }
+    }
+
+    false
   }
 }
 
@@ -113,6 +129,14 @@ Optional<T: Form> is Form {
   spec fn meets(self, rule: Rule) -> Bool {
     if self is some(value) { value.meets(rule) } else { not rule.is_required }
   }
+
+  spec fn has_fault(self, rule: Rule, field: [u8], fault: Fault) -> Bool {
+    if self is some(value) {
+      value.has_fault(rule, field, fault)
+    } else {
+      is_blank_fault(rule, field, fault)
+    }
+  }
 }
 
 // A required list needs at least one item. The list's rule also applies to each item.
@@ -125,6 +149,10 @@ List<T: Form> is Form {
     var found = List<Fault>()
     for index, item in self {
       invariant found.is_empty() == every done in 0..index { self[done].meets(rule) }
+      invariant every fault: Fault {
+        found.has(fault)
+          == any done in 0..index { self[done].has_fault(rule, item_path(field, done), fault) }
+      }
 
       found.append(item.faults(rule, "{field}[{index}]"))
     }
@@ -135,22 +163,38 @@ List<T: Form> is Form {
   spec fn meets(self, rule: Rule) -> Bool {
     (@size > 0 or not rule.is_required) and every item in self { item.meets(rule) }
   }
+
+  spec fn has_fault(self, rule: Rule, field: [u8], fault: Fault) -> Bool {
+    (@size == 0 and is_blank_fault(rule, field, fault))
+      or any index, item in self { item.has_fault(rule, item_path(field, index), fault) }
+  }
 }
 
 Int is Form {
   takes_bounds = true
 
   fn faults(self, rule: Rule, field: Str) -> List<Fault> {
+    var found = List<Fault>()
     if rule.low is some(low) and self < low {
-      [Fault { field, problem: :too_low(self, low) }]
-    } else if rule.high is some(high) and self > high {
-      [Fault { field, problem: :too_high(self, high) }]
-    } else {
-      []
+      found.push(Fault { field, problem: :too_low(self, low) })
     }
+
+    if rule.high is some(high) and self > high {
+      found.push(Fault { field, problem: :too_high(self, high) })
+    }
+
+    found
   }
 
   spec fn meets(self, rule: Rule) -> Bool { (rule.low else self) <= self <= (rule.high else self) }
+
+  spec fn has_fault(self, rule: Rule, field: [u8], fault: Fault) -> Bool {
+    fault.field == field and match fault.problem {
+      :missing => false
+      :too_low(found, low) => found == self and rule.low == low and self < low
+      :too_high(found, high) => found == self and rule.high == high and self > high
+    }
+  }
 }
 
 // Whitespace isn't a signature.
@@ -160,6 +204,10 @@ Text is Form {
   }
 
   spec fn meets(self, rule: Rule) -> Bool { not (rule.is_required and @is_blank()) }
+
+  spec fn has_fault(self, rule: Rule, field: [u8], fault: Fault) -> Bool {
+    @is_blank() and is_blank_fault(rule, field, fault)
+  }
 }
 
 // A Bool is a box to tick, so a required one has to be true.
@@ -169,14 +217,25 @@ Bool is Form {
   }
 
   spec fn meets(self, rule: Rule) -> Bool { self or not rule.is_required }
+
+  spec fn has_fault(self, rule: Rule, field: [u8], fault: Fault) -> Bool {
+    not self and is_blank_fault(rule, field, fault)
+  }
 }
 
 // A choice from a list, where every case is a valid answer.
 every variant of Nothing is Form {
   fn faults(self, _rule: Rule, _field: Str) -> List<Fault> { [] }
   spec fn meets(self, _rule: Rule) -> Bool { true }
+  spec fn has_fault(self, _rule: Rule, _field: [u8], _fault: Fault) -> Bool { false }
 }
 
 fn faults_of_blank(rule: Rule, field: Str) -> List<Fault> {
   if rule.is_required { [Fault { field, problem: :missing }] } else { [] }
 }
+
+spec fn is_blank_fault(rule: Rule, field: [u8], fault: Fault) -> Bool {
+  rule.is_required and fault.field == field and fault.problem is :missing
+}
+
+spec fn item_path(field: [u8], index: Int) -> [u8] { field + "[" + signed_decimal(index) + "]" }

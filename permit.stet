@@ -111,6 +111,7 @@ pub fn Permit.unmet_rules(
   form: StageForm<Site>,
 ) -> List<Unmet> {
   claim result.is_empty() == @may_take(transition, form)
+  claim every rule: Unmet { result.has(rule) == @is_unmet(transition, form, rule) }
 
   if @stage is :closed { return [:already_closed] }
 
@@ -182,6 +183,23 @@ pub spec fn Permit.may_take(self, transition: Transition<Site>, form: StageForm<
     and if transition is :close(closure) { closure.meets(required) }
 }
 
+pub spec fn Permit.is_unmet(
+  self,
+  transition: Transition<Site>,
+  form: StageForm<Site>,
+  rule: Unmet,
+) -> Bool {
+  if @stage is :closed { return rule is :already_closed }
+
+  match rule {
+    :already_closed => false
+    :not_allowed(stage) => stage == @stage and not is_allowed(transition, stage)
+    :wrong_form(stage) => stage == @stage and not is_form_for(form, stage)
+    :field(fault) => (is_form_for(form, @stage) and form.has_fault(fault))
+      or (transition is :close(closure) and closure.has_fault(required, "closed", fault))
+  }
+}
+
 pub spec fn is_allowed<Site: StageForms>(transition: Transition<Site>, stage: Stage) -> Bool {
   match stage {
     :issued => transition is :isolate | :suspend | :close(_)
@@ -208,5 +226,14 @@ pub spec fn StageForm.is_complete(self) -> Bool {
     :isolated(form) => form.meets(required)
     :active(form) => form.meets(required)
     :suspended(form) => form.meets(required)
+  }
+}
+
+pub spec fn StageForm.has_fault(self, fault: Fault) -> Bool {
+  match self {
+    :issued(form) => form.has_fault(required, "issued", fault)
+    :isolated(form) => form.has_fault(required, "isolated", fault)
+    :active(form) => form.has_fault(required, "active", fault)
+    :suspended(form) => form.has_fault(required, "suspended", fault)
   }
 }
