@@ -89,3 +89,94 @@ test "a closed permit refuses everything" {
     unmet: [:already_closed],
   }
 }
+
+type Action = isolate | activate | suspend | resume | close
+
+// Most generated sheets have to be good ones, or few permits would get far.
+type Sample = Int where 0 <= it <= 15
+
+type Attempt {
+  action: Action,
+  sample: Sample,
+  closure: Sample,
+  other_stage: Stage,
+  is_other: Sample,
+}
+
+// Returns a sheet, and what's wrong with it.
+fn sample_sheet(sample: Sample) -> (Sheet, List<Text>) {
+  match sample {
+    12 => (Sheet {}, ["signer is missing", "level is missing"])
+    13 => (Sheet { signer: " ", level: 1 }, ["signer is missing"])
+    14 => (Sheet { signer: "Ana", level: 0 }, ["level is 0, but must be at least 1"])
+    15 => (Sheet { signer: "Ana", level: 10 }, ["level is 10, but must be at most 9"])
+    else => (Sheet { signer: "Ana", level: 1 + sample % 9 }, [])
+  }
+}
+
+// The model is just the list of stages that the permit has been at.
+fn model_next(visited: [Stage], action: Action) -> Stage? {
+  match (visited[visited.size - 1], action) {
+    (:closed, _) | (:suspended, :suspend) => none
+    (_, :close) => :closed
+    (_, :suspend) => :suspended
+    (:issued, :isolate) => :isolated
+    (:isolated, :activate) => :active
+    (:suspended, :resume) => visited[visited.size - 2]
+    else => none
+  }
+}
+
+test "any series of attempts agrees with a plain model" (attempts: List<Attempt>) {
+  var permit = Permit<Yard>.issue(), visited: List<Stage> = [:issued]
+  for attempt in attempts {
+    stage = visited[visited.size - 1]
+    (sheet, sheet_faults) = sample_sheet(attempt.sample)
+    (closure, closure_faults) = sample_sheet(attempt.closure)
+    form_stage = if attempt.is_other == 15 and attempt.other_stage is not :closed {
+      attempt.other_stage
+    } else {
+      stage
+    }
+
+    transition: Transition<Yard> = match attempt.action {
+      :isolate => :isolate
+      :activate => :activate
+      :suspend => :suspend
+      :resume => :resume
+      :close => :close(closure)
+    }
+
+    next = model_next(visited, attempt.action)
+    var expected = List<Text>()
+    if next is none {
+      expected.push("that transition isn't allowed while the permit is {stage}")
+    }
+
+    if form_stage == stage {
+      expected.append(sheet_faults.map(fault => "{stage}.{fault}"))
+    } else {
+      expected.push("the form isn't the one for the {stage} stage")
+    }
+
+    if attempt.action is :close {
+      expected.append(closure_faults.map(fault => "closed.{fault}"))
+    }
+
+    if stage is :closed { expected = ["the permit is closed"] }
+
+    before = copy permit
+    permit.attempt(transition, form_for(form_stage, sheet)) catch refusal {
+      expect not expected.is_empty() and refusal.unmet.map(rule => "{rule}") == expected
+      expect permit == before
+      continue
+    }
+
+    expect expected == [] and permit.stage == next
+    visited.push(permit.stage)
+  }
+
+  var replayed = Permit<Yard>.issue()
+  for step in permit.history { replayed.attempt(step.transition, step.form) }
+  expect replayed == permit
+}
