@@ -56,7 +56,7 @@ pub type Permit<Site: StageForms> {
   claim if @suspended_from is some(from) {
     (from is :issued | :isolated | :active)
       and @history.last() is some(step)
-      and step.form.stage() == from
+      and is_form_for(step.form, from)
   }
 
   // A closed permit never changes again.
