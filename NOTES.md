@@ -13,3 +13,11 @@
 4. A suspended permit resumes only to the stage that it was suspended from.
 5. A closed permit never changes again.
 6. With the standard forms, no gas reading can keep me from suspending work that's under way.
+
+## Other rules
+- A form is handed in with each attempt, so a permit that returns to a stage needs that stage's form again.
+- A form for the wrong stage is refused as that, and its fields aren't checked.
+- A closed permit's refusal says only that it's closed.
+- A refusal lists a transition that isn't allowed first, then the current form's faults in the order of its fields, and then the closure form's.
+- A field's path starts with its stage, and counts a list's items from 0, as in `isolated.points[0].lock`.
+- Isolation counts as recorded once the isolated stage's form has been accepted.
