@@ -19,9 +19,28 @@ pub data Rule { is_required: Bool, low: Int? = none, high: Int? = none }
 pub const required: Rule = Rule { is_required: true }
 pub const optional: Rule = Rule { is_required: false }
 
-pub fn Rule.at_least(self, low: Int) -> Rule { Rule { ..self, low } }
-pub fn Rule.at_most(self, high: Int) -> Rule { Rule { ..self, high } }
-pub fn Rule.between(self, low: Int, high: Int) -> Rule { Rule { ..self, low, high } }
+claim required.is_required and required.low is none and required.high is none
+claim not optional.is_required and optional.low is none and optional.high is none
+
+// Each way of declaring a bound sets just that bound, and leaves the rest of the rule alone.
+
+pub fn Rule.at_least(self, low: Int) -> Rule {
+  claim result.is_required == @is_required and result.low == low and result.high == @high
+
+  Rule { ..self, low }
+}
+
+pub fn Rule.at_most(self, high: Int) -> Rule {
+  claim result.is_required == @is_required and result.low == @low and result.high == high
+
+  Rule { ..self, high }
+}
+
+pub fn Rule.between(self, low: Int, high: Int) -> Rule {
+  claim result.is_required == @is_required and result.low == low and result.high == high
+
+  Rule { ..self, low, high }
+}
 
 pub type Problem = missing | too_low(found: Int, low: Int) | too_high(found: Int, high: Int)
 

@@ -30,6 +30,38 @@ test "every unmet rule is listed, in the order of the fields" {
   ]
 }
 
+data Gauges { floor: Int?, ceiling: Int?, range: Int?, rising: Int?, falling: Int? }
+
+Gauges is Form {
+  floor as required.at_least(10)
+  ceiling as required.at_most(50)
+  range as optional.between(10, 50)
+  rising as optional.at_least(10).at_most(50)
+  falling as optional.at_most(50).at_least(10)
+}
+
+fn faulty_gauges(reading: Int?) -> List<Text> {
+  gauges = Gauges {
+    floor: reading,
+    ceiling: reading,
+    range: reading,
+    rising: reading,
+    falling: reading,
+  }
+
+  find_faults(gauges, "").map(fault => fault.field)
+}
+
+test "a bound doesn't change whether a field is required" {
+  expect faulty_gauges(none) == [".floor", ".ceiling"]
+}
+
+test "a second bound keeps the first, in either order" {
+  expect faulty_gauges(each(10, 50)) == []
+  expect faulty_gauges(9) == [".floor", ".range", ".rising", ".falling"]
+  expect faulty_gauges(51) == [".ceiling", ".range", ".rising", ".falling"]
+}
+
 data Vessel { top: Air? = none, bottom: Air? = none, depth: Int? = none }
 Vessel is Form { top as required, bottom as optional }
 
