@@ -1,0 +1,84 @@
+#!/bin/sh
+# Builds small programs against the package, as a site would, and checks that each misuse stops the
+# build for the right reason.
+set -eu
+
+package=$PWD
+site=$(mktemp -d)
+trap 'rm -rf "$site"' EXIT
+cd "$site"
+cp "$package/package.stet" .
+stet add "$package" plant/permit > log 2>&1 || { cat log; exit 1; }
+
+# Builds a program that has the declarations $2, and hands in a $1 as its issue form. $3 is an extra
+# line for its main.
+build() {
+  cat > main.stet <<END
+import plant/permit { Permit, StageForms }
+import plant/permit/forms { Form, optional, required }
+import plant/permit/standard
+
+$2
+
+data Site {}
+
+Site is StageForms {
+  Issued = $1
+  Isolated = standard.IsolationForm
+  Active = standard.WorkForm
+  Suspended = standard.SuspensionForm
+  Closed = standard.ClosureForm
+}
+
+fn main() {
+  var permit = Permit<Site>.issue()
+  permit.attempt(:isolate, :issued($1 {}))
+  ${3:-}
+}
+END
+  stet build main.stet --dev -o main > log 2>&1
+}
+
+fail() {
+  echo "$1"
+  cat main.stet log
+  exit 1
+}
+
+accepts() {
+  build "$@" || fail "This should have been built:"
+}
+
+refuses() {
+  reason=$1
+  shift
+  if build "$@"; then fail "This should have stopped the build:"; fi
+  grep -qF -- "$reason" log || fail "This should have been refused with: $reason"
+}
+
+# A form whose one field has the type $1 and the rule $2.
+sheet() {
+  printf 'data Sheet { entry: %s }\nSheet is Form { entry as %s }\n' "$1" "$2"
+}
+
+accepts Sheet "$(sheet 'Int? = none' 'required.between(5, 5)')"
+refuses "\`entry\` can't be between 6 and 5." Sheet "$(sheet 'Int? = none' 'required.between(6, 5)')"
+refuses "\`entry\` can't be between 6 and 5." \
+  Sheet "$(sheet 'Int? = none' 'optional.at_most(5).at_least(6)')"
+refuses "\`entry\` has bounds, but isn't a number." Sheet "$(sheet 'Text = ""' 'required.at_least(1)')"
+refuses "\`entry\` has bounds, but isn't a number." Sheet "$(sheet 'Text = ""' 'required.at_most(1)')"
+
+# A generic form's rules are only checked once it's used, at any depth.
+generic='data Sheet<T: Owned> { entry: T? = none }
+Sheet<T: Form> is Form { entry as required.at_most(5) }'
+
+accepts 'Sheet<Int>' "$generic"
+refuses "\`entry\` has bounds, but isn't a number." 'Sheet<Text>' "$generic"
+refuses "\`entry\` has bounds, but isn't a number." Book "$generic
+data Book { sheets: List<Sheet<Text>?> = [] }"
+
+# Only `attempt` can change a permit.
+refuses 'readonly' standard.IssueForm '' 'permit.stage = :active'
+refuses 'readonly' standard.IssueForm '' 'permit.suspended_from = :active'
+refuses 'readonly' standard.IssueForm '' 'permit.history.clear()'
+refuses 'private-field' standard.IssueForm '' 'permit = Permit<Site> { ..permit, stage: :active }'
