@@ -65,6 +65,12 @@ pub trait Form reads {
 
   const takes_bounds: Bool = false
 
+  // Whether each of its values looks filled in, as a plain number's do, so it's never missing.
+  const is_never_blank: Bool = false
+
+  // Whether it's a form, which goes by its own rules whatever the enclosing form declares.
+  const is_section: Bool = false
+
   // The build works this out for each form, and stops if it fails.
   const has_usable_rules: Bool = true
 
@@ -90,6 +96,7 @@ pub fn find_faults(form: any Form, name: Str) -> List<Fault> {
 
 // A field that declares no rule is required, so that forgetting one can't let a blank through.
 every record of Form is Form {
+  is_section = true
   has_usable_rules = check_rules<Self>()
 
   fn faults(self, _rule: Rule, field: Str) -> List<Fault> {
@@ -122,7 +129,7 @@ every record of Form is Form {
   }
 }
 
-// Refuses bounds that would be ignored, or that no number could meet.
+// Refuses a rule that would be ignored, and bounds that no number could meet.
 fn check_rules<R: record of Form>() -> Bool {
   for part<F> in R {
     rule = part.note else required
@@ -132,6 +139,22 @@ fn check_rules<R: record of Form>() -> Bool {
 
     if rule.low is some(low) and rule.high is some(high) and low > high {
       fail Refused { message: "`{part.name}` can't be between {low} and {high}.", at: part.place }
+    }
+
+    // With no default, such a field is safe, since the form can't be made without a value for it.
+    if rule.is_required and F.is_never_blank and part.has_default {
+      fail Refused {
+        message: "`{part.name}` is required, but its default would pass for an answer. "
+          + "Add `?` to its type and default it to none, or declare it `optional`.",
+        at: part.place,
+      }
+    }
+
+    if not rule.is_required and F.is_section {
+      fail Refused {
+        message: "`{part.name}` is declared optional, but can't be left out. Add `?` to its type.",
+        at: part.place,
+      }
     }
   }
 
@@ -191,6 +214,7 @@ List<T: Form> is Form {
 
 Int is Form {
   takes_bounds = true
+  is_never_blank = true
 
   fn faults(self, rule: Rule, field: Str) -> List<Fault> {
     var found = List<Fault>()
@@ -244,6 +268,8 @@ Bool is Form {
 
 // A choice from a list, where every case is a valid answer.
 every variant of Nothing is Form {
+  is_never_blank = true
+
   fn faults(self, _rule: Rule, _field: Str) -> List<Fault> { [] }
   spec fn meets(self, _rule: Rule) -> Bool { true }
   spec fn has_fault(self, _rule: Rule, _field: [u8], _fault: Fault) -> Bool { false }

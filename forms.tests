@@ -140,3 +140,13 @@ test "bounds that no number could meet are refused" {
     ..,
   }
 }
+
+// The compiler won't let these be made without a depth and a shift.
+data Dive { depth: Int, shift: Shift, stops: Int = 0 }
+Dive is Form { depth as required.at_most(30), stops as optional.at_most(3) }
+
+test "a plain number or choice is usable if it has no default, or is optional" {
+  expect messages(Dive { depth: 30, shift: :night }) == []
+  expect messages(Dive { depth: 31, shift: :day, stops: 4 })
+    == ["form.depth is 31, but must be at most 30", "form.stops is 4, but must be at most 3"]
+}

@@ -68,6 +68,26 @@ refuses "\`entry\` can't be between 6 and 5." \
 refuses "\`entry\` has bounds, but isn't a number." Sheet "$(sheet 'Text = ""' 'required.at_least(1)')"
 refuses "\`entry\` has bounds, but isn't a number." Sheet "$(sheet 'Text = ""' 'required.at_most(1)')"
 
+# A default mustn't pass for a required reading or choice.
+unanswered='`entry` is required, but its default would pass for an answer.'
+shift_type='type Shift = day | night'
+
+refuses "$unanswered" Sheet "$(sheet 'Int = 0' 'required.between(0, 50)')"
+refuses "$unanswered" Sheet "$(sheet 'Shift = :day' required)
+$shift_type"
+refuses "$unanswered" Sheet "$(sheet 'Tenths = 0' required)
+type Tenths = Int where 0 <= it <= 1000"
+refuses "$unanswered" Sheet 'data Sheet { entry: Int = 0 }'
+accepts Sheet "$(sheet 'Int = 0' 'optional.between(0, 50)')"
+accepts Sheet "$(sheet 'Shift? = none' required)
+$shift_type"
+
+# Only a section that can be left out can be optional.
+refuses "\`entry\` is declared optional, but can't be left out." \
+  Sheet "$(sheet 'standard.GasTest = standard.GasTest {}' optional)"
+accepts Sheet "$(sheet 'standard.GasTest? = none' optional)"
+accepts Sheet "$(sheet 'List<standard.GasTest> = []' optional)"
+
 # A generic form's rules are only checked once it's used, at any depth.
 generic='data Sheet<T: Owned> { entry: T? = none }
 Sheet<T: Form> is Form { entry as required.at_most(5) }'
