@@ -19,5 +19,5 @@
 - A form for the wrong stage is refused as that, and its fields aren't checked.
 - A closed permit's refusal says only that it's closed.
 - A refusal lists a transition that isn't allowed first, then the current form's faults in the order of its fields, and then the closure form's.
-- A field's path starts with its stage, and counts a list's items from 0, as in `isolated.points[0].lock`.
+- A field's path starts with its stage, and counts a list's items from 0, as in `isolated.points[0].lock`. A tuple's parts are counted too, as in `issued.signers.1`.
 - Isolation counts as recorded once the isolated stage's form has been accepted.

@@ -104,7 +104,9 @@ every record of Form is Form {
 
     var found = List<Fault>()
     for part in Self {
-      found.append(self[part].faults(part.note else required, "{field}.{part.name}"))
+      // A tuple's parts have no names, so they go by their positions.
+      path = if Self.facts.is_tuple { "{field}.{part.index}" } else { "{field}.{part.name}" }
+      found.append(self[part].faults(part.note else required, path))
     }
 
     found
@@ -120,9 +122,8 @@ every record of Form is Form {
 
   spec fn has_fault(self, _rule: Rule, field: [u8], fault: Fault) -> Bool {
     for part in Self {
-      if self[part].has_fault(part.note else required, field + "." + part.name, fault) {
-        return true
-      }
+      path = part_path(field, part.name, part.index)
+      if self[part].has_fault(part.note else required, path, fault) { return true }
     }
 
     false
@@ -281,6 +282,10 @@ fn faults_of_blank(rule: Rule, field: Str) -> List<Fault> {
 
 spec fn is_blank_fault(rule: Rule, field: [u8], fault: Fault) -> Bool {
   rule.is_required and fault.field == field and fault.problem is :missing
+}
+
+spec fn part_path(field: [u8], name: [u8], index: Int) -> [u8] {
+  field + "." + if name.is_empty() { signed_decimal(index) } else { name }
 }
 
 spec fn item_path(field: [u8], index: Int) -> [u8] { field + "[" + signed_decimal(index) + "]" }

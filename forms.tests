@@ -115,6 +115,13 @@ test "each item of a list is checked, and is named by its position" {
   ]
 }
 
+data Handover { signers: (Text, Text) }
+
+test "the parts of a tuple are told apart by their positions" {
+  expect messages(Handover { signers: ("", "") })
+    == ["form.signers.0 is missing", "form.signers.1 is missing"]
+}
+
 // These are generic, since otherwise their rules would stop these tests from being built.
 data Bounded<T: Owned> { entry: T }
 Bounded<T: Form> is Form { entry as required.between(5, 5) }
