@@ -1,9 +1,11 @@
 // This file is only here for its proofs, so the package's users can't import it. Generic code is
-// proved for the types that it's given, and here those are the standard forms.
+// proved for the types that it's given, and here those are the standard forms, and a site whose
+// forms have the other kinds of field.
 
 must be proved
 
-import ./permit { Permit, StageForm, Transition }
+import ./forms { Form, find_faults, optional, required }
+import ./permit { Permit, StageForm, StageForms, Transition }
 import ./standard { Standard }
 
 // Nobody works on live plant or in bad air. The limits are written out here, and aren't read from
@@ -47,4 +49,107 @@ pub fn work_can_always_stop(edit permit: Permit<Standard>, form: standard.WorkFo
   }
 
   permit.attempt(:suspend, :active(form))
+}
+
+// Each claim on these forms says by hand what their rules mean, so it would catch a mistake that
+// was made both in the checking code and in `meets`.
+
+pub data Probe { reading: Int? = none }
+Probe is Form { reading as required.at_most(50) }
+
+spec fn is_good(probe: Probe) -> Bool { probe.reading is some(reading) and reading <= 50 }
+
+pub data Sections { main: Probe?, spare: Probe?, fixed: Probe, extras: List<Probe> }
+Sections is Form { spare as optional, extras as optional }
+
+pub proof fn sections_are_checked(form: Sections) {
+  claim find_faults(form, "form").is_empty()
+    == (form.main is some(main)
+      and is_good(main)
+      and (if form.spare is some(spare) { is_good(spare) })
+      and is_good(form.fixed)
+      and every extra in form.extras { is_good(extra) })
+}
+
+pub data Lists { levels: List<Int>, retests: List<Int?>, crew: List<Text>, checks: List<Bool> }
+
+Lists is Form {
+  levels as optional.at_least(1), retests as required.between(0, 50)
+}
+
+pub proof fn lists_are_checked(form: Lists) {
+  claim find_faults(form, "form").is_empty()
+    == ((every level in form.levels { level >= 1 })
+      and form.retests.size >= 1
+      and (every retest in form.retests { retest is some(reading) and 0 <= reading <= 50 })
+      and form.crew.size >= 1
+      and (every name in form.crew { not name.is_blank() })
+      and form.checks.size >= 1
+      and every is_ticked in form.checks { is_ticked })
+}
+
+pub data NestedLists { grid: List<List<Int>>, witnesses: List<Text>? }
+NestedLists is Form { grid as required.at_most(10) }
+
+pub proof fn nested_lists_are_checked(form: NestedLists) {
+  claim find_faults(form, "form").is_empty()
+    == (form.grid.size >= 1
+      and (every row in form.grid {
+        row.size >= 1 and every cell in row { cell <= 10 }
+      })
+      and form.witnesses is some(witnesses)
+      and witnesses.size >= 1
+      and every name in witnesses { not name.is_blank() })
+}
+
+pub type Shift = day | night
+
+pub data Entries {
+  depth: Int,
+  hours: Int?,
+  shift: Shift,
+  relief: Shift?,
+  has_radio: Bool,
+  is_briefed: Bool?,
+  leader: Text?,
+  signers: (Text, Text),
+}
+
+Entries is Form {
+  depth as required.at_least(1)
+  hours as optional.between(1, 12)
+  relief as optional
+  has_radio as optional
+}
+
+pub proof fn entries_are_checked(form: Entries) {
+  claim find_faults(form, "form").is_empty()
+    == (form.depth >= 1
+      and (if form.hours is some(hours) { 1 <= hours <= 12 })
+      and form.is_briefed == true
+      and form.leader is some(leader)
+      and not leader.is_blank()
+      and not form.signers.0.is_blank()
+      and not form.signers.1.is_blank())
+}
+
+pub data Assorted {}
+
+Assorted is StageForms {
+  Issued = Sections
+  Isolated = Lists
+  Active = NestedLists
+  Suspended = Entries
+  Closed = Probe
+}
+
+// Calling `attempt` has all of the lifecycle's claims proved for those forms too.
+pub fn assorted_forms_gate_a_permit(
+  edit permit: Permit<Assorted>,
+  transition: Transition<Assorted>,
+  form: StageForm<Assorted>,
+) {
+  claim succeeds == (old permit).may_take(transition, form)
+
+  permit.attempt(transition, form)
 }
