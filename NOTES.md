@@ -8,7 +8,7 @@
 
 ## Rules that always hold
 1. A permit never moves while a rule on its current stage's form is unmet.
-2. A refusal tells me every rule that's unmet, and leaves my permit exactly as it was.
+2. A refusal tells me every rule that's unmet, each just once, and leaves my permit exactly as it was.
 3. Work never starts before isolation has been recorded.
 4. A suspended permit resumes only to the stage that it was suspended from.
 5. A closed permit never changes again.

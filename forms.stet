@@ -77,6 +77,9 @@ pub trait Form reads {
   faults(self, rule: Rule, field: Str) -> List<Fault> uses nothing
     claim result.is_empty() == @meets(rule)
     claim every fault: Fault { result.has(fault) == @has_fault(rule, field, fault) }
+    claim has_no_repeats(result)
+    // This is why two fields never report the same fault.
+    claim every fault in result { is_within(fault.field, field) }
 
   // Whether it meets all of its rules.
   spec meets(self, rule: Rule) -> Bool
@@ -90,6 +93,8 @@ pub trait Form reads {
 pub fn find_faults(form: any Form, name: Str) -> List<Fault> {
   claim result.is_empty() == form.meets(required)
   claim every fault: Fault { result.has(fault) == form.has_fault(required, name, fault) }
+  claim has_no_repeats(result)
+  claim every fault in result { is_within(fault.field, name) }
 
   form.faults(required, name)
 }
@@ -197,6 +202,11 @@ List<T: Form> is Form {
           == any done in 0..index { self[done].has_fault(rule, item_path(field, done), fault) }
       }
 
+      invariant has_no_repeats(found)
+      invariant every fault in found {
+        any done in 0..index { is_within(fault.field, item_path(field, done)) }
+      }
+
       found.append(item.faults(rule, "{field}[{index}]"))
     }
 
@@ -289,3 +299,14 @@ spec fn part_path(field: [u8], name: [u8], index: Int) -> [u8] {
 }
 
 spec fn item_path(field: [u8], index: Int) -> [u8] { field + "[" + signed_decimal(index) + "]" }
+
+pub spec fn has_no_repeats<T: Exact + Equal>(items: [T]) -> Bool {
+  every later in 0..items.size {
+    every earlier in 0..later { items[earlier] != items[later] }
+  }
+}
+
+// Whether `path` names `field` or something inside it.
+pub spec fn is_within(path: [u8], field: [u8]) -> Bool {
+  path.starts_with(field) and (path.size == field.size or path[field.size] is '.' | '[')
+}

@@ -115,6 +115,21 @@ test "each item of a list is checked, and is named by its position" {
   ]
 }
 
+data Grid { cells: List<List<Int?>>, crew: List<Text> }
+Grid is Form { cells as required.at_most(10) }
+
+test "items that are wrong in the same way are each listed once, in order" {
+  expect messages(Grid { cells: [[11, 11], [], [none, 10, none]], crew: ["", "Ana", ""] }) == [
+    "form.cells[0][0] is 11, but must be at most 10",
+    "form.cells[0][1] is 11, but must be at most 10",
+    "form.cells[1] is missing",
+    "form.cells[2][0] is missing",
+    "form.cells[2][2] is missing",
+    "form.crew[0] is missing",
+    "form.crew[2] is missing",
+  ]
+}
+
 data Handover { signers: (Text, Text) }
 
 test "the parts of a tuple are told apart by their positions" {

@@ -8,7 +8,7 @@ pub module
 must be proved
 must only panic explicitly
 
-import ./forms { Fault, Form, find_faults, required }
+import ./forms { Fault, Form, find_faults, has_no_repeats, required }
 
 pub type Stage = issued | isolated | active | suspended | closed
 
@@ -112,6 +112,7 @@ pub fn Permit.unmet_rules(
 ) -> List<Unmet> {
   claim result.is_empty() == @may_take(transition, form)
   claim every rule: Unmet { result.has(rule) == @is_unmet(transition, form, rule) }
+  claim has_no_repeats(result)
 
   if @stage is :closed { return [:already_closed] }
 
