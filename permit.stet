@@ -8,6 +8,7 @@ pub module
 must be proved
 must only panic explicitly
 
+import json { Json }
 import ./forms { Fault, Form, find_faults, has_no_repeats, required }
 
 pub type Stage = issued | isolated | active | suspended | closed
@@ -33,6 +34,10 @@ pub type Transition<Site: StageForms> = isolate | activate | suspend | resume | 
 
 // A transition that happened, and the form that was accepted for it.
 pub data Step<Site: StageForms> { transition: Transition<Site>, form: StageForm<Site> }
+
+// A permit is stored as its history. `Permit` has no line, so one that's read back has to go
+// through `attempt` again. The compiler refuses this line if its parameter is named `Site`.
+Step<S: StageForms of Json> is Json
 
 // `not_allowed` and `wrong_form` hold the stage that the permit is at.
 pub type Unmet = already_closed | not_allowed(Stage) | wrong_form(Stage) | field(Fault)

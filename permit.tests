@@ -1,3 +1,4 @@
+import json
 import ./forms { required }
 
 // A site that has the same small form at every stage.
@@ -177,6 +178,9 @@ test "any series of attempts agrees with a plain model" (attempts: List<Attempt>
   }
 
   var replayed = Permit<Yard>.issue()
-  for step in permit.history { replayed.attempt(step.transition, step.form) }
+  for step in json.decode<List<Step<Yard>>>(json.encode(permit.history)) {
+    replayed.attempt(step.transition, step.form)
+  }
+
   expect replayed == permit
 }

@@ -1,5 +1,6 @@
+import json
 import ./forms { find_faults }
-import ./permit { Permit, Refusal }
+import ./permit { Permit, Refusal, Step }
 
 fn messages(form: any Form) -> List<Text> { find_faults(form, "form").map(fault => "{fault}") }
 
@@ -64,4 +65,50 @@ test "a gas leak stops the work until the air is clear again" {
   form.gas_test = gas_test(209, 0)
   permit.attempt(:resume, :suspended(form))
   expect permit.stage == :active
+}
+
+// Sites have histories like this one on file, so a change that can't read it loses their permits.
+const saved_history: Text = `[{"transition":"isolate","form":{"issued":`
+  + `{"work":"Replace seal","location":"P-101","supervisor":"Ana"}}},`
+  + `{"transition":"activate","form":{"isolated":{"points":[`
+  + `{"tag":"MCC-4","energy":"electrical","lock":"L17","is_proved_dead":true}],`
+  + `"gas_test":{"oxygen":209,"flammable":0,"tested_by":"Bo"},"supervisor":"Ana"}}},`
+  + `{"transition":"suspend","form":{"active":`
+  + `{"oxygen":190,"flammable":400,"remarks":"Alarm","supervisor":"Ana"}}},`
+  + `{"transition":"resume","form":{"suspended":{"reason":"Gas alarm",`
+  + `"gas_test":{"oxygen":208,"flammable":10,"tested_by":"Bo"},"supervisor":"Ana"}}},`
+  + `{"transition":{"close":{"is_area_safe":true,"supervisor":"Cy"}},`
+  + `"form":{"active":{"remarks":"","supervisor":"Ana"}}}]`
+
+fn restore(saved: Str) -> Permit<Standard> {
+  var permit = Permit<Standard>.issue()
+  for step in json.decode<List<Step<Standard>>>(saved) {
+    permit.attempt(step.transition, step.form)
+  }
+
+  permit
+}
+
+test "a saved history keeps its format, and gives the same permit back" {
+  var permit = active_permit()
+  alarm = WorkForm { oxygen: 190, flammable: 400, remarks: "Alarm", supervisor: "Ana" }
+  retest = SuspensionForm { reason: "Gas alarm", gas_test: gas_test(208, 10), supervisor: "Ana" }
+  closure = ClosureForm { is_area_safe: true, supervisor: "Cy" }
+  permit.attempt(:suspend, :active(alarm))
+  permit.attempt(:resume, :suspended(retest))
+  permit.attempt(:close(closure), :active(WorkForm { supervisor: "Ana" }))
+
+  expect json.encode(permit.history) == saved_history
+  expect restore(saved_history) == permit
+}
+
+test "a saved history that breaks a rule isn't restored" {
+  (from, to) = each(
+    (`"flammable":0,`, `"flammable":51,`),
+    (`"flammable":0,`, ""),
+    (`,"is_proved_dead":true`, ""),
+    (`"transition":"isolate"`, `"transition":"activate"`),
+  )
+
+  expect restore(saved_history.replace(from, to)) fails Refusal { .. }
 }

@@ -97,6 +97,10 @@ refuses "\`entry\` has bounds, but isn't a number." 'Sheet<Text>' "$generic"
 refuses "\`entry\` has bounds, but isn't a number." Book "$generic
 data Book { sheets: List<Sheet<Text>?> = [] }"
 
+# A site that never saves a history can have a form that JSON couldn't write.
+accepts Sheet 'type Sheet { entry: Int? = none }
+Sheet is Form { may read }'
+
 # Only `attempt` can change a permit.
 refuses 'readonly' standard.IssueForm '' 'permit.stage = :active'
 refuses 'readonly' standard.IssueForm '' 'permit.suspended_from = :active'
