@@ -52,6 +52,11 @@ pub type Permit<Site: StageForms> {
   // Every form on record met its rules.
   claim every step in @history { step.form.is_complete() }
 
+  // The history accounts for the stage: each step was one that the permit could take from where the
+  // earlier ones had left it.
+  claim @stage == stage_after(@history, @history.size)
+  claim every index, step in @history { step.is_valid_at(stage_after(@history, index)) }
+
   // Work never starts, or stands ready to resume, before isolation has been recorded.
   claim if @stage is :active or @suspended_from is some(:active) {
     any step in @history { step.form is :isolated(_) }
@@ -203,6 +208,25 @@ pub spec fn Permit.is_unmet(
     :wrong_form(stage) => stage == @stage and not is_form_for(form, stage)
     :field(fault) => (is_form_for(form, @stage) and form.has_fault(fault))
       or (transition is :close(closure) and closure.has_fault(required, "closed", fault))
+  }
+}
+
+pub spec fn Step.is_valid_at(self, stage: Stage) -> Bool {
+  is_allowed(@transition, stage)
+    and is_form_for(@form, stage)
+    and @form.is_complete()
+    and if @transition is :close(closure) { closure.meets(required) }
+}
+
+// Where the first `count` steps of a history leave a permit.
+pub spec fn stage_after<Site: StageForms>(history: [Step<Site>], count: Int) -> Stage {
+  step = history.get(count - 1) else return :issued
+  match step.transition {
+    :isolate => :isolated
+    :activate => :active
+    :suspend => :suspended
+    :resume => stage_after(history, count - 2)
+    :close(_) => :closed
   }
 }
 

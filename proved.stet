@@ -4,8 +4,9 @@
 
 must be proved
 
+import json
 import ./forms { Form, find_faults, optional, required }
-import ./permit { Permit, StageForm, StageForms, Transition }
+import ./permit { Permit, StageForm, StageForms, Step, Transition }
 import ./standard { Standard }
 
 // Nobody works on live plant or in bad air. The limits are written out here, and aren't read from
@@ -49,6 +50,25 @@ pub fn work_can_always_stop(edit permit: Permit<Standard>, form: standard.WorkFo
   }
 
   permit.attempt(:suspend, :active(form))
+}
+
+// With the next claim, this shows that a permit that's stored as README.md says comes back the
+// same.
+pub proof fn history_reads_back(permit: Permit<Standard>) {
+  claim json.try_decode<List<Step<Standard>>>(json.encode(permit.history)) == permit.history
+}
+
+pub fn replay(permit: Permit<Standard>) -> Permit<Standard> {
+  claim succeeds and result == permit
+
+  var restored = Permit<Standard>.issue()
+  for index, step in permit.history {
+    invariant restored.history == permit.history[..index]
+
+    restored.attempt(step.transition, step.form)
+  }
+
+  restored
 }
 
 // Each claim on these forms says by hand what their rules mean, so it would catch a mistake that
