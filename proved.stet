@@ -33,7 +33,49 @@ pub fn work_is_safe(
     }
   }
 
+  // Refusing everything would be safe too, so this says that work can start and resume.
+  claim if is_filled_in(form) {
+    match (transition, form) {
+      (:activate, :isolated(_)) if old permit.stage is :isolated => permit.stage is :active
+      (:resume, :suspended(_)) if old permit.suspended_from is some(:active) =>
+        permit.stage is :active
+      else => true
+    }
+  }
+
   permit.attempt(transition, form)
+}
+
+// Each standard form asks for just what's written here, no less and no more.
+pub proof fn standard_forms_are_checked(form: StageForm<Standard>, closure: standard.ClosureForm) {
+  claim form.faults().is_empty() == is_filled_in(form)
+  claim find_faults(closure, "closed").is_empty()
+    == (closure.is_area_safe and not closure.supervisor.is_blank())
+}
+
+spec fn is_filled_in(form: StageForm<Standard>) -> Bool {
+  match form {
+    :issued(issue) => not issue.work.is_blank()
+      and not issue.location.is_blank()
+      and not issue.supervisor.is_blank()
+    :isolated(isolation) => isolation.points.size >= 1
+      and (every point in isolation.points { is_locked_out(point) })
+      and is_safe(isolation.gas_test)
+      and not isolation.gas_test.tested_by.is_blank()
+      and not isolation.supervisor.is_blank()
+    :active(work) => not work.supervisor.is_blank()
+    :suspended(suspension) => not suspension.reason.is_blank()
+      and is_safe(suspension.gas_test)
+      and not suspension.gas_test.tested_by.is_blank()
+      and not suspension.supervisor.is_blank()
+  }
+}
+
+spec fn is_locked_out(point: standard.IsolationPoint) -> Bool {
+  not point.tag.is_blank()
+    and point.energy is not none
+    and not point.lock.is_blank()
+    and point.is_proved_dead
 }
 
 spec fn is_safe(gas_test: standard.GasTest) -> Bool {
