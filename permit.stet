@@ -140,6 +140,8 @@ pub fn Permit.unmet_rules(
 
 // Returns where a transition leads, or none if it isn't allowed at this stage.
 pub fn Permit.next_stage(self, transition: Transition<Site>) -> Stage? {
+  claim (result is not none) == is_allowed(transition, @stage)
+
   match transition {
     :isolate if @stage is :issued => :isolated
     :activate if @stage is :isolated => :active
