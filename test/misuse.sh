@@ -97,7 +97,10 @@ refuses "\`entry\` has bounds, but isn't a number." 'Sheet<Text>' "$generic"
 refuses "\`entry\` has bounds, but isn't a number." Book "$generic
 data Book { sheets: List<Sheet<Text>?> = [] }"
 
-# A site that never saves a history can have a form that JSON couldn't write.
+# A site's own form needs no line for JSON, and if it never saves a history, JSON needn't be able to
+# write the form at all.
+accepts Sheet "import json
+$(sheet 'Int? = none' required)" 'Console.print(json.encode(permit.history))'
 accepts Sheet 'type Sheet { entry: Int? = none }
 Sheet is Form { may read }'
 
