@@ -134,6 +134,12 @@ pub fn Permit.unmet_rules(
     unmet.push(:wrong_form(@stage))
   }
 
+  // The closure form's paths start differently, so its faults can't repeat any of these.
+  prove has_no_repeats(unmet)
+  prove every rule in unmet {
+    if rule is :field(fault) { not fault.field.starts_with("closed") }
+  }
+
   if transition is :close(closure) { unmet.append(as_unmet(find_faults(closure, "closed"))) }
   unmet
 }
