@@ -46,3 +46,49 @@ END
 releases 24 "pub data Sheet {
 $(seq -f '  is_step_%g_done: Bool = false,' 24)
 }"
+
+# Prints $1 blank fields, which take each kind in turn. Each has one unmet rule.
+fields() {
+  for number in $(seq "$1"); do
+    case $((number % 8)) in
+      0) kind='Bool = false' ;;
+      1) kind='Int? = none' ;;
+      2) kind='Text = ""' ;;
+      3) kind='standard.Energy? = none' ;;
+      4) kind='standard.GasTest? = none' ;;
+      5) kind='List<standard.IsolationPoint> = []' ;;
+      6) kind='(Text, Text)? = none' ;;
+      7) kind='standard.WorkForm = standard.WorkForm {}' ;;
+    esac
+    echo "  answer_$number: $kind,"
+  done
+}
+
+# A site that claims nothing needs no proof of its forms, so their length doesn't matter.
+releases 300 "must not panic
+pub data Sheet {
+$(fields 300)
+}"
+
+# One that does rely on the package gets its proof, for a long form or a deep one.
+claim='pub fn isolate(edit permit: Permit<Site>, sheet: Sheet) {
+  claim if succeeds { permit.stage is :isolated and sheet.answer_8 }
+
+  permit.attempt(:isolate, :issued(sheet))
+}'
+
+releases 100 "$claim
+pub data Sheet {
+$(fields 100)
+}"
+
+releases 50 "$claim
+pub data Sheet {
+$(fields 24)
+  annex: Annex = Annex {},
+  attachments: List<List<Sheet?>> = [],
+}
+pub data Annex {
+$(fields 24)
+  crew: (Text, Text, Text, Text, Text, Text, Text, Text, Text, Text, Text, Text)? = none,
+}"
