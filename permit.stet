@@ -105,10 +105,11 @@ pub fn Permit.attempt(edit self, take transition: Transition<Site>, take form: S
     @stage == old @suspended_from or @stage is :suspended | :closed
   }
 
+  // This doesn't say `else never`, or every site's release would have to prove that for its forms.
   unmet = @unmet_rules(transition, form)
+  next = @next_stage(transition) else fail Refusal { unmet }
   if not unmet.is_empty() { fail Refusal { unmet } }
 
-  next = @next_stage(transition) else never
   @suspended_from = if next is :suspended { @stage } else { none }
   @stage = next
   @history.push(Step { transition, form })
