@@ -13,6 +13,8 @@ must only panic explicitly
 
 import type_parts { Nothing, Optional, Refused }
 
+part proofs/forms
+
 // What a form asks of one field. Both bounds are inclusive.
 pub data Rule { is_required: Bool, low: Int? = none, high: Int? = none }
 
@@ -107,13 +109,34 @@ every record of Form is Form {
   fn faults(self, _rule: Rule, field: Str) -> List<Fault> {
     _ = Self.has_usable_rules  // For a generic form, the build only works it out if it's named.
 
+    // Short forms are proved without these steps, but a site's long ones aren't (test/release.sh).
     var found = List<Fault>()
+    spec var names: List<[u8]> = []
     for part in Self {
+      invariant lists_parts(found, self, field, names)
+
       // A tuple's parts have no names, so they go by their positions.
       path = if Self.facts.is_tuple { "{field}.{part.index}" } else { "{field}.{part.name}" }
-      found.append(self[part].faults(part.note else required, path))
+      faults = self[part].faults(part.note else required, path)
+
+      // These show that the invariant holds for one more part.
+      spec name = part_name(part.name, part.index)
+      proof {
+        prove every fault: Fault {
+          faults.has(fault) == part_has_fault(self, part.index, field, fault)
+        } by {
+          unfold part_has_fault(self, part.index, field, fault)
+        }
+
+        lists_one_more_part(found, self, field, names, faults, name)
+      }
+
+      spec names = names + [name]
+
+      found.append(faults)
     }
 
+    proof lists_every_part(found, self, field, names)  // This turns the invariant into the claims.
     found
   }
 
@@ -126,13 +149,21 @@ every record of Form is Form {
   }
 
   spec fn has_fault(self, _rule: Rule, field: [u8], fault: Fault) -> Bool {
-    for part in Self {
-      path = part_path(field, part.name, part.index)
-      if self[part].has_fault(part.note else required, path, fault) { return true }
-    }
-
-    false
+    any index in 0..Self.facts.size { part_has_fault(self, index, field, fault) }
   }
+}
+
+// Whether `fault` describes a rule that's broken by the form's part at `index`.
+spec fn part_has_fault<R: record of Form>(form: R, index: Int, field: [u8], fault: Fault) -> Bool {
+  opaque
+  for part in R {
+    if part.index == index {
+      path = part_path(field, part_name(part.name, part.index))
+      return form[part].has_fault(part.note else required, path, fault)
+    }
+  }
+
+  false
 }
 
 // Refuses a rule that would be ignored, and bounds that no number could meet.
@@ -294,9 +325,11 @@ spec fn is_blank_fault(rule: Rule, field: [u8], fault: Fault) -> Bool {
   rule.is_required and fault.field == field and fault.problem is :missing
 }
 
-spec fn part_path(field: [u8], name: [u8], index: Int) -> [u8] {
-  field + "." + if name.is_empty() { signed_decimal(index) } else { name }
+spec fn part_name(name: [u8], index: Int) -> [u8] {
+  if name.is_empty() { signed_decimal(index) } else { name }
 }
+
+spec fn part_path(field: [u8], name: [u8]) -> [u8] { field + "." + name }
 
 spec fn item_path(field: [u8], index: Int) -> [u8] { field + "[" + signed_decimal(index) + "]" }
 
