@@ -109,28 +109,26 @@ every record of Form is Form {
   fn faults(self, _rule: Rule, field: Str) -> List<Fault> {
     _ = Self.has_usable_rules  // For a generic form, the build only works it out if it's named.
 
-    // Short forms are proved without these steps, but a site's long ones aren't (test/release.sh).
     var found = List<Fault>()
     spec var names: List<[u8]> = []
     for part in Self {
+      // Short forms are proved without these steps, but long ones aren't (test/release.sh).
       invariant lists_parts(found, self, field, names)
 
       // A tuple's parts have no names, so they go by their positions.
       path = if Self.facts.is_tuple { "{field}.{part.index}" } else { "{field}.{part.name}" }
       faults = self[part].faults(part.note else required, path)
 
-      // These show that the invariant holds for one more part.
-      spec name = part_name(part.name, part.index)
-      proof {
-        prove every fault: Fault {
-          faults.has(fault) == part_has_fault(self, part.index, field, fault)
-        } by {
-          unfold part_has_fault(self, part.index, field, fault)
-        }
-
-        lists_one_more_part(found, self, field, names, faults, name)
+      // These are just the faults of this part.
+      prove every fault: Fault {
+        faults.has(fault) == part_has_fault(self, part.index, field, fault)
+      } by {
+        unfold part_has_fault(self, part.index, field, fault)  // The prover needn't try the others.
       }
 
+      // So the invariant holds for one more.
+      spec name = part_name(part.name, part.index)
+      proof lists_one_more_part(found, self, field, names, faults, name)
       spec names = names + [name]
 
       found.append(faults)
@@ -233,6 +231,7 @@ List<T: Form> is Form {
           == any done in 0..index { self[done].has_fault(rule, item_path(field, done), fault) }
       }
 
+      // Each item has a path of its own, so no two report the same fault.
       invariant has_no_repeats(found)
       invariant every fault in found {
         any done in 0..index { is_within(fault.field, item_path(field, done)) }
