@@ -82,6 +82,11 @@ accepts Sheet "$(sheet 'Int = 0' 'optional.between(0, 50)')"
 accepts Sheet "$(sheet 'Shift? = none' required)
 $shift_type"
 
+# Nor may the default of a section that holds one.
+refuses "$unanswered" Sheet "$(sheet 'Gas = Gas { flammable: 0 }' required)
+data Gas { flammable: Int, tested_by: Text = \"\" }
+Gas is Form { flammable as required.between(0, 50) }"
+
 # Only a section that can be left out can be optional.
 refuses "\`entry\` is declared optional, but can't be left out." \
   Sheet "$(sheet 'standard.GasTest = standard.GasTest {}' optional)"
