@@ -87,6 +87,40 @@ refuses "$unanswered" Sheet "$(sheet 'Gas = Gas { flammable: 0 }' required)
 data Gas { flammable: Int, tested_by: Text = \"\" }
 Gas is Form { flammable as required.between(0, 50) }"
 
+# Puts $type and its $value inside one more tuple or section.
+wrap() {
+  case $1 in
+    first) type="($type, Text)" value="($value, \"\")" ;;
+    last) type="(Text, $type)" value="(\"\", $value)" ;;
+    section) type="Section<$type>" value="Section { inner: $value }" ;;
+  esac
+}
+
+# A form whose one field holds a $1 with the default $2, inside the wrappers that follow.
+wrapped() {
+  type=$1 value=$2
+  shift 2
+  for wrapper in "$@"; do wrap "$wrapper"; done
+  sheet "$type = $value" required
+  echo "$shift_type"
+  echo 'data Section<T: Owned> { signer: Text = "", inner: T }'
+}
+
+# However they're nested, a default is refused just if it answers something that's required.
+for outer in first last section; do
+  for inner in '' first last section; do
+    refuses "$unanswered" Sheet "$(wrapped Int 0 $inner $outer)"
+    refuses "$unanswered" Sheet "$(wrapped Shift :day $inner $outer)"
+    accepts Sheet "$(wrapped 'Int?' none $inner $outer)"
+  done
+
+  accepts Sheet "$(wrapped 'List<Section<Int>>' '[]' $outer)"
+  accepts Sheet "$(wrapped 'Section<Int>?' none $outer)"
+  accepts Sheet "$(wrapped Stops 'Stops {}' $outer)
+data Stops { count: Int = 0 }
+Stops is Form { count as optional }"
+done
+
 # Only a section that can be left out can be optional.
 refuses "\`entry\` is declared optional, but can't be left out." \
   Sheet "$(sheet 'standard.GasTest = standard.GasTest {}' optional)"
