@@ -5,7 +5,7 @@
 2. **Which fields and limits does each form have?** SPEC.md gives none. So a site can declare its own forms, and the package comes with a standard set. Its limits (oxygen 19.5% to 23.5%, flammable gas at most 5.0% of the lower explosive limit) are our choice, and need a safety engineer's approval.
 3. **When is the closed stage's form filled in?** Each stage has a form, but a closed permit never changes. So that form is handed in with the request to close, and is checked along with the current stage's.
 4. **Which stages can be suspended or closed?** We take it that any open permit can be closed, even a suspended one, and that an issued, isolated or active one can be suspended.
-5. **Should a required field be allowed to start out filled in?** A plain `Int` or choice with a default stops the build, since it could never be missing. One that can be cleared, such as `Int? = 0` or `Bool = true`, is allowed, since a site may mean to prefill it, and its default counts as an answer.
+5. **Should a required field be allowed to start out filled in?** A plain `Int` or choice that gets a default, of its own or from a form or tuple around it, stops the build, since it could never be missing. One that can be cleared, such as `Int? = 0`, `Bool = true`, `List<Int> = [0]` or a prefilled `GasTest?`, is allowed, since a site may mean to prefill it, and its default counts as an answer.
 
 ## Rules that always hold
 1. A permit never moves while a rule on its current stage's form is unmet.

@@ -67,7 +67,7 @@ pub trait Form reads {
 
   const takes_bounds: Bool = false
 
-  // Whether each of its values looks filled in, as a plain number's do, so it's never missing.
+  // Whether it always holds an answer, as a plain number does, or a form that requires one.
   const is_never_blank: Bool = false
 
   // Whether it's a form, which goes by its own rules whatever the enclosing form declares.
@@ -104,6 +104,7 @@ pub fn find_faults(form: any Form, name: Str) -> List<Fault> {
 // A field that declares no rule is required, so that forgetting one can't let a blank through.
 every record of Form is Form {
   is_section = true
+  is_never_blank = has_part_never_blank<Self>()
   has_usable_rules = check_rules<Self>()
 
   fn faults(self, _rule: Rule, field: Str) -> List<Fault> {
@@ -164,6 +165,14 @@ spec fn part_has_fault<R: record of Form>(form: R, index: Int, field: [u8], faul
   false
 }
 
+fn has_part_never_blank<R: record of Form>() -> Bool {
+  for part<F> in R {
+    if (part.note else required).is_required and F.is_never_blank { return true }
+  }
+
+  false
+}
+
 // Refuses a rule that would be ignored, and bounds that no number could meet.
 fn check_rules<R: record of Form>() -> Bool {
   for part<F> in R {
@@ -178,9 +187,14 @@ fn check_rules<R: record of Form>() -> Bool {
 
     // With no default, such a field is safe, since the form can't be made without a value for it.
     if rule.is_required and F.is_never_blank and part.has_default {
+      advice = if F.is_section {
+        "Add `?` to each plain Int or choice inside it, and default those to none."
+      } else {
+        "Add `?` to its type and default it to none, or declare it `optional`."
+      }
+
       fail Refused {
-        message: "`{part.name}` is required, but its default would pass for an answer. "
-          + "Add `?` to its type and default it to none, or declare it `optional`.",
+        message: "`{part.name}` is required, but its default would pass for an answer. {advice}",
         at: part.place,
       }
     }
