@@ -6,6 +6,9 @@
 3. **When is the closed stage's form filled in?** Each stage has a form, but a closed permit never changes. So that form is handed in with the request to close, and is checked along with the current stage's.
 4. **Which stages can be suspended or closed?** We take it that any open permit can be closed, even a suspended one, and that an issued, isolated or active one can be suspended.
 5. **Should a required field be allowed to start out filled in?** A plain `Int` or choice that gets a default, of its own or from a form or tuple around it, stops the build, since it could never be missing. One that can be cleared, such as `Int? = 0`, `Bool = true`, `List<Int> = [0]` or a prefilled `GasTest?`, is allowed, since a site may mean to prefill it, and its default counts as an answer.
+6. **Should text that shows as nothing count as filled in?** Only whitespace is blank, so a supervisor's name that's just a direction mark (U+200E), a soft hyphen or a NUL is accepted, and work can start on it. Refusing those would also stop a saved history that has one from being restored.
+7. **Should resuming work need the isolation confirmed again?** SPEC.md only asks that it was recorded once. So the standard suspension form asks for a new gas test, but not whether the locks are still on.
+8. **Is it for the site to keep a closed permit from being replaced by an earlier state?** We take it so. A copy from before the closure, or a history without its last step, gives an open permit, and the package can't tell.
 
 ## Rules that always hold
 1. A permit never moves while a rule on its current stage's form is unmet.
