@@ -1,6 +1,6 @@
 import json
 import ./forms { find_faults }
-import ./permit { Permit, Refusal, Step }
+import ./permit { Permit, Refusal, StageForm, Step, Transition }
 
 fn messages(form: any Form) -> List<Text> { find_faults(form, "form").map(fault => "{fault}") }
 
@@ -8,22 +8,39 @@ fn gas_test(oxygen: Int, flammable: Int) -> GasTest {
   GasTest { oxygen, flammable, tested_by: "Bo" }
 }
 
-fn active_permit() -> Permit<Standard> {
-  var permit = Permit<Standard>.issue()
-  permit.attempt(:isolate, :issued(IssueForm {
-    work: "Replace seal",
-    location: "P-101",
-    supervisor: "Ana",
-  }))
+const issue_form: IssueForm = IssueForm {
+  work: "Replace seal",
+  location: "P-101",
+  supervisor: "Ana",
+}
 
+const closure_form: ClosureForm = ClosureForm { is_area_safe: true, supervisor: "Cy" }
+
+fn isolation_form() -> IsolationForm {
   point = IsolationPoint { tag: "MCC-4", energy: :electrical, lock: "L17", is_proved_dead: true }
-  permit.attempt(:activate, :isolated(IsolationForm {
-    points: [point],
-    gas_test: gas_test(209, 0),
-    supervisor: "Ana",
-  }))
+  IsolationForm { points: [point], gas_test: gas_test(209, 0), supervisor: "Ana" }
+}
 
+fn isolated_permit() -> Permit<Standard> {
+  var permit = Permit<Standard>.issue()
+  permit.attempt(:isolate, :issued(issue_form))
   permit
+}
+
+fn active_permit() -> Permit<Standard> {
+  var permit = isolated_permit()
+  permit.attempt(:activate, :isolated(isolation_form()))
+  permit
+}
+
+// Returns why the permit refused, or else the stage that it moved to.
+fn outcome(
+  edit permit: Permit<Standard>,
+  transition: Transition<Standard>,
+  form: StageForm<Standard>,
+) -> Text {
+  permit.attempt(transition, form) catch refusal { return "{refusal}" }
+  "{permit.stage}"
 }
 
 test "a blank form lists each of its required fields" {
@@ -67,6 +84,51 @@ test "a gas leak stops the work until the air is clear again" {
   expect permit.stage == :active
 }
 
+const bare_suspension: SuspensionForm = SuspensionForm { reason: "Gas alarm", supervisor: "Ana" }
+
+test "bad air keeps work from starting, but not a permit from being suspended or closed" {
+  var permit = isolated_permit()
+  form = IsolationForm { ..isolation_form(), gas_test: gas_test(209, 300) }
+  expect outcome(edit permit, :activate, :isolated(form))
+    == "isolated.gas_test.flammable is 300, but must be at most 50"
+
+  expect outcome(edit permit, :suspend, :isolated(form)) == "suspended"
+  expect permit.history[1].form == :isolated(form)
+  expect outcome(edit permit, :resume, :suspended(bare_suspension)) == "isolated"
+  expect outcome(edit permit, :close(closure_form), :isolated(form)) == "closed"
+  expect restore(json.encode(permit.history)) == permit
+}
+
+test "a point that isn't proved dead only keeps work from starting" {
+  var permit = isolated_permit(), form = isolation_form()
+  form.points[0].is_proved_dead = false
+  expect outcome(edit permit, :suspend, :isolated(form)) == "suspended"
+  expect outcome(edit permit, :resume, :suspended(bare_suspension)) == "isolated"
+  expect outcome(edit permit, :activate, :isolated(form))
+    == "isolated.points[0].is_proved_dead is missing"
+
+  expect outcome(edit permit, :suspend, :isolated(IsolationForm {}))
+    == "isolated.supervisor is missing"
+  signed = IsolationForm { supervisor: "Ana" }
+  expect outcome(edit permit, :close(closure_form), :isolated(signed)) == "closed"
+}
+
+test "a suspended permit only needs a gas test to go back to work" {
+  var permit = active_permit()
+  permit.attempt(:suspend, :active(WorkForm { supervisor: "Ana" }))
+  expect outcome(edit permit, :resume, :suspended(bare_suspension))
+    == "suspended.gas_test.oxygen is missing; suspended.gas_test.flammable is missing; "
+      + "suspended.gas_test.tested_by is missing"
+
+  expect outcome(edit permit, :close(closure_form), :suspended(SuspensionForm {}))
+    == "suspended.reason is missing; suspended.supervisor is missing"
+  expect outcome(edit permit, :close(closure_form), :suspended(bare_suspension)) == "closed"
+
+  permit = Permit<Standard>.issue()
+  permit.attempt(:suspend, :issued(issue_form))
+  expect outcome(edit permit, :resume, :suspended(bare_suspension)) == "issued"
+}
+
 // Sites have histories like this one on file, so a change that can't read it loses their permits.
 const saved_history: Text = `[{"transition":"isolate","form":{"issued":`
   + `{"work":"Replace seal","location":"P-101","supervisor":"Ana"}}},`
@@ -93,10 +155,9 @@ test "a saved history keeps its format, and gives the same permit back" {
   var permit = active_permit()
   alarm = WorkForm { oxygen: 190, flammable: 400, remarks: "Alarm", supervisor: "Ana" }
   retest = SuspensionForm { reason: "Gas alarm", gas_test: gas_test(208, 10), supervisor: "Ana" }
-  closure = ClosureForm { is_area_safe: true, supervisor: "Cy" }
   permit.attempt(:suspend, :active(alarm))
   permit.attempt(:resume, :suspended(retest))
-  permit.attempt(:close(closure), :active(WorkForm { supervisor: "Ana" }))
+  permit.attempt(:close(closure_form), :active(WorkForm { supervisor: "Ana" }))
 
   expect json.encode(permit.history) == saved_history
   expect restore(saved_history) == permit
