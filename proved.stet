@@ -94,6 +94,35 @@ pub fn work_can_always_stop(edit permit: Permit<Standard>, form: standard.WorkFo
   permit.attempt(:suspend, :active(form))
 }
 
+// Nobody has to make up a reading or an isolation point to suspend or close a permit, and what they
+// did find goes on record.
+pub fn permit_can_always_stop(
+  edit permit: Permit<Standard>,
+  transition: Transition<Standard>,
+  form: StageForm<Standard>,
+) {
+  spec is_stop = match transition {
+    :suspend => old permit.stage is not :suspended
+    :close(closure) => closure.is_area_safe and not closure.supervisor.is_blank()
+    :isolate | :activate | :resume => false
+  }
+
+  claim if is_stop and form.stage() == old permit.stage { succeeds == is_signed_off(form) }
+  claim if succeeds { permit.history.last() is some(step) and step.form == form }
+
+  permit.attempt(transition, form)
+}
+
+// Whether a form has all that it needs apart from its readings and isolation points.
+spec fn is_signed_off(form: StageForm<Standard>) -> Bool {
+  match form {
+    :issued(_) | :active(_) => is_filled_in(form)
+    :isolated(isolation) => not isolation.supervisor.is_blank()
+    :suspended(suspension) =>
+      not suspension.reason.is_blank() and not suspension.supervisor.is_blank()
+  }
+}
+
 // With the next claim, this shows that a permit that's stored as README.md says comes back the
 // same.
 pub proof fn history_reads_back(permit: Permit<Standard>) {
