@@ -16,33 +16,64 @@ import type_parts { Nothing, Optional, Refused }
 part proofs/forms
 
 // What a form asks of one field. Both bounds are inclusive.
-pub data Rule { is_required: Bool, low: Int? = none, high: Int? = none }
+pub data Rule {
+  is_required: Bool,
+  low: Int? = none,
+  high: Int? = none,
+  is_for_starting_work: Bool = false,
+  // Whether the request that's being checked would start work. A form doesn't declare this, but
+  // hands it down with each field's rule, so it also passes through a `faults` that a site wrote.
+  starts_work: Bool = true,
+}
 
 pub const required: Rule = Rule { is_required: true }
 pub const optional: Rule = Rule { is_required: false }
 
 claim required.is_required and required.low is none and required.high is none
 claim not optional.is_required and optional.low is none and optional.high is none
+claim not required.is_for_starting_work and not optional.is_for_starting_work
 
-// Each way of declaring a bound sets just that bound, and leaves the rest of the rule alone.
+// Each of these sets just what it names, and leaves the rest of the rule alone.
 
 pub fn Rule.at_least(self, low: Int) -> Rule {
   claim result.is_required == @is_required and result.low == low and result.high == @high
+  claim result.is_for_starting_work == @is_for_starting_work
 
   Rule { ..self, low }
 }
 
 pub fn Rule.at_most(self, high: Int) -> Rule {
   claim result.is_required == @is_required and result.low == @low and result.high == high
+  claim result.is_for_starting_work == @is_for_starting_work
 
   Rule { ..self, high }
 }
 
 pub fn Rule.between(self, low: Int, high: Int) -> Rule {
   claim result.is_required == @is_required and result.low == low and result.high == high
+  claim result.is_for_starting_work == @is_for_starting_work
 
   Rule { ..self, low, high }
 }
+
+// The field, and everything inside it, is only checked for a request that would start work.
+pub fn Rule.for_starting_work(self) -> Rule {
+  claim result.is_required == @is_required and result.low == @low and result.high == @high
+  claim result.is_for_starting_work
+
+  Rule { ..self, is_for_starting_work: true }
+}
+
+// The rule that a whole form is checked by.
+pub fn form_rule(starts_work: Bool) -> Rule { Rule { ..required, starts_work } }
+
+// The rule for a field of a form that's being checked by this one. A field that declares no rule is
+// required, so that forgetting one can't let a blank through.
+fn Rule.for_part(self, declared: Rule?) -> Rule {
+  Rule { ..(declared else required), starts_work: @starts_work }
+}
+
+fn Rule.applies(self) -> Bool { @starts_work or not @is_for_starting_work }
 
 pub type Problem = missing | too_low(found: Int, low: Int) | too_high(found: Int, high: Int)
 
@@ -83,7 +114,7 @@ pub trait Form reads {
     // This is why two fields never report the same fault.
     claim every fault in result { is_within(fault.field, field) }
 
-  // Whether it meets all of its rules.
+  // Whether it meets all of its rules that apply.
   spec meets(self, rule: Rule) -> Bool
 
   // Whether `fault` describes a rule that it breaks.
@@ -91,74 +122,87 @@ pub trait Form reads {
 }
 
 // Lists every rule that a form doesn't meet, in the order of its fields. Each path starts with
-// `name`.
-pub fn find_faults(form: any Form, name: Str) -> List<Fault> {
-  claim result.is_empty() == form.meets(required)
-  claim every fault: Fault { result.has(fault) == form.has_fault(required, name, fault) }
+// `name`. The rules for starting work are left out if `starts_work` is false.
+pub fn find_faults(form: any Form, name: Str, starts_work: Bool = true) -> List<Fault> {
+  claim result.is_empty() == form.meets(form_rule(starts_work))
+  claim every fault: Fault {
+    result.has(fault) == form.has_fault(form_rule(starts_work), name, fault)
+  }
+
   claim has_no_repeats(result)
   claim every fault in result { is_within(fault.field, name) }
 
-  form.faults(required, name)
+  form.faults(form_rule(starts_work), name)
 }
 
-// A field that declares no rule is required, so that forgetting one can't let a blank through.
 every record of Form is Form {
   is_section = true
   is_never_blank = has_part_never_blank<Self>()
   has_usable_rules = check_rules<Self>()
 
-  fn faults(self, _rule: Rule, field: Str) -> List<Fault> {
+  fn faults(self, rule: Rule, field: Str) -> List<Fault> {
     _ = Self.has_usable_rules  // For a generic form, the build only works it out if it's named.
 
     var found = List<Fault>()
     spec var names: List<[u8]> = []
     for part in Self {
       // Short forms are proved without these steps, but long ones aren't (test/release.sh).
-      invariant lists_parts(found, self, field, names)
+      invariant lists_parts(found, self, rule, field, names)
 
       // A tuple's parts have no names, so they go by their positions.
       path = if Self.facts.is_tuple { "{field}.{part.index}" } else { "{field}.{part.name}" }
-      faults = self[part].faults(part.note else required, path)
+      part_rule = rule.for_part(part.note)
+      faults = if part_rule.applies() { self[part].faults(part_rule, path) } else { List<Fault>() }
 
       // These are just the faults of this part.
       prove every fault: Fault {
-        faults.has(fault) == part_has_fault(self, part.index, field, fault)
+        faults.has(fault) == part_has_fault(self, rule, part.index, field, fault)
       } by {
-        unfold part_has_fault(self, part.index, field, fault)  // The prover needn't try the others.
+        // The prover needn't try the others.
+        unfold part_has_fault(self, rule, part.index, field, fault)
       }
 
       // So the invariant holds for one more.
       spec name = part_name(part.name, part.index)
-      proof lists_one_more_part(found, self, field, names, faults, name)
+      proof lists_one_more_part(found, self, rule, field, names, faults, name)
       spec names = names + [name]
 
       found.append(faults)
     }
 
-    proof lists_every_part(found, self, field, names)  // This turns the invariant into the claims.
+    // This turns the invariant into the claims.
+    proof lists_every_part(found, self, rule, field, names)
     found
   }
 
-  spec fn meets(self, _rule: Rule) -> Bool {
+  spec fn meets(self, rule: Rule) -> Bool {
     for part in Self {
-      if not self[part].meets(part.note else required) { return false }
+      part_rule = rule.for_part(part.note)
+      if part_rule.applies() and not self[part].meets(part_rule) { return false }
     }
 
     true
   }
 
-  spec fn has_fault(self, _rule: Rule, field: [u8], fault: Fault) -> Bool {
-    any index in 0..Self.facts.size { part_has_fault(self, index, field, fault) }
+  spec fn has_fault(self, rule: Rule, field: [u8], fault: Fault) -> Bool {
+    any index in 0..Self.facts.size { part_has_fault(self, rule, index, field, fault) }
   }
 }
 
 // Whether `fault` describes a rule that's broken by the form's part at `index`.
-spec fn part_has_fault<R: record of Form>(form: R, index: Int, field: [u8], fault: Fault) -> Bool {
+spec fn part_has_fault<R: record of Form>(
+  form: R,
+  rule: Rule,
+  index: Int,
+  field: [u8],
+  fault: Fault,
+) -> Bool {
   opaque
   for part in R {
     if part.index == index {
       path = part_path(field, part_name(part.name, part.index))
-      return form[part].has_fault(part.note else required, path, fault)
+      part_rule = rule.for_part(part.note)
+      return part_rule.applies() and form[part].has_fault(part_rule, path, fault)
     }
   }
 

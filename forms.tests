@@ -137,6 +137,41 @@ test "the parts of a tuple are told apart by their positions" {
     == ["form.signers.0 is missing", "form.signers.1 is missing"]
 }
 
+data Entry { air: Air = Air {}, samples: List<Air> = [], depth: Int? = none, signer: Text = "" }
+
+Entry is Form {
+  air as required.for_starting_work()
+  samples as required.for_starting_work()
+  depth as optional.for_starting_work().at_most(30)
+}
+
+fn messages_unless_starting(form: any Form) -> List<Text> {
+  find_faults(form, "form", starts_work: false).map(fault => "{fault}")
+}
+
+test "a rule for starting work covers all that's inside its field, and is checked by default" {
+  entry = Entry { samples: [Air { oxygen: 0 }], depth: 31 }
+  expect messages(entry) == [
+    "form.air.oxygen is missing",
+    "form.samples[0].oxygen is 0, but must be at least 195",
+    "form.depth is 31, but must be at most 30",
+    "form.signer is missing",
+  ]
+
+  expect messages_unless_starting(entry) == ["form.signer is missing"]
+}
+
+data Entries { first: Entry?, others: List<(Entry, Text)> }
+
+test "a rule for starting work can be at any depth, inside fields that are always checked" {
+  entries = Entries { first: Entry {}, others: [(Entry {}, "Ana")] }
+  expect messages(entries).size == 6
+  expect messages_unless_starting(entries)
+    == ["form.first.signer is missing", "form.others[0].0.signer is missing"]
+  expect messages_unless_starting(Entries { first: none, others: [] })
+    == ["form.first is missing", "form.others is missing"]
+}
+
 // These are generic, since otherwise their rules would stop these tests from being built.
 data Bounded<T: Owned> { entry: T }
 Bounded<T: Form> is Form { entry as required.between(5, 5) }
