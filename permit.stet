@@ -1,7 +1,8 @@
 // Drives work permits through issue, isolation, suspension and closure.
 //
 // A permit leaves a stage only by handing in that stage's form, and only if the form meets every
-// rule that its type declares. standard.stet has a set of forms, or a site can declare its own.
+// rule that its type declares for that request. standard.stet has a set of forms, or a site can
+// declare its own.
 
 pub module
 
@@ -9,7 +10,7 @@ must be proved
 must only panic explicitly
 
 import json { Json }
-import ./forms { Fault, Form, find_faults, has_no_repeats, required }
+import ./forms { Fault, Form, find_faults, form_rule, has_no_repeats, required }
 
 pub type Stage = issued | isolated | active | suspended | closed
 
@@ -49,17 +50,21 @@ pub type Permit<Site: StageForms> {
   pub readonly suspended_from: Stage?,
   pub readonly history: List<Step<Site>>,
 }
-  // Every form on record met its rules.
-  claim every step in @history { step.form.is_complete() }
+  // Every form on record met its rules, and one that started work met those for starting work too.
+  claim every index, step in @history {
+    step.form.meets_rules(starts_work: stage_after(@history, index + 1) is :active)
+  }
 
   // The history accounts for the stage: each step was one that the permit could take from where the
   // earlier ones had left it.
   claim @stage == stage_after(@history, @history.size)
   claim every index, step in @history { step.is_valid_at(stage_after(@history, index)) }
 
-  // Work never starts, or stands ready to resume, before isolation has been recorded.
+  // Work never starts, or stands ready to resume, without an isolation that met all of its rules.
   claim if @stage is :active or @suspended_from is some(:active) {
-    any step in @history { step.form is :isolated(_) }
+    any step in @history {
+      step.form is :isolated(isolation) and isolation.meets(required)
+    }
   }
 
   claim (@suspended_from is not none) == (@stage is :suspended)
@@ -100,6 +105,9 @@ pub fn Permit.attempt(edit self, take transition: Transition<Site>, take form: S
     }
   }
 
+  // However it's asked for, work never starts or resumes on a form that breaks any rule.
+  claim if @stage is :active and old @stage is not :active { (old form).is_complete() }
+
   // No transition gets a suspended permit to any other open stage.
   claim if old @stage is :suspended {
     @stage == old @suspended_from or @stage is :suspended | :closed
@@ -130,7 +138,7 @@ pub fn Permit.unmet_rules(
   var unmet = List<Unmet>()
   if @next_stage(transition) is none { unmet.push(:not_allowed(@stage)) }
   if form.stage() == @stage {
-    unmet.append(as_unmet(form.faults()))
+    unmet.append(as_unmet(form.faults(@would_start_work(transition))))
   } else {
     unmet.push(:wrong_form(@stage))
   }
@@ -159,6 +167,11 @@ pub fn Permit.next_stage(self, transition: Transition<Site>) -> Stage? {
   }
 }
 
+// Whether a request has to meet the rules for starting work, even if it isn't allowed anyway.
+fn Permit.would_start_work(self, transition: Transition<Site>) -> Bool {
+  transition is :activate or (transition is :resume and @suspended_from is some(:active))
+}
+
 pub fn StageForm.stage(self) -> Stage {
   match self {
     :issued(_) => :issued
@@ -168,12 +181,12 @@ pub fn StageForm.stage(self) -> Stage {
   }
 }
 
-pub fn StageForm.faults(self) -> List<Fault> {
+pub fn StageForm.faults(self, starts_work: Bool = true) -> List<Fault> {
   match self {
-    :issued(form) => find_faults(form, "issued")
-    :isolated(form) => find_faults(form, "isolated")
-    :active(form) => find_faults(form, "active")
-    :suspended(form) => find_faults(form, "suspended")
+    :issued(form) => find_faults(form, "issued", starts_work)
+    :isolated(form) => find_faults(form, "isolated", starts_work)
+    :active(form) => find_faults(form, "active", starts_work)
+    :suspended(form) => find_faults(form, "suspended", starts_work)
   }
 }
 
@@ -199,7 +212,7 @@ Refusal is Shown {
 pub spec fn Permit.may_take(self, transition: Transition<Site>, form: StageForm<Site>) -> Bool {
   is_allowed(transition, @stage)
     and is_form_for(form, @stage)
-    and form.is_complete()
+    and form.meets_rules(@is_start_request(transition))
     and if transition is :close(closure) { closure.meets(required) }
 }
 
@@ -215,15 +228,23 @@ pub spec fn Permit.is_unmet(
     :already_closed => false
     :not_allowed(stage) => stage == @stage and not is_allowed(transition, stage)
     :wrong_form(stage) => stage == @stage and not is_form_for(form, stage)
-    :field(fault) => (is_form_for(form, @stage) and form.has_fault(fault))
+    :field(fault) => (is_form_for(form, @stage)
+        and form.has_fault(fault, @is_start_request(transition)))
       or (transition is :close(closure) and closure.has_fault(required, "closed", fault))
+  }
+}
+
+pub spec fn Permit.is_start_request(self, transition: Transition<Site>) -> Bool {
+  match transition {
+    :activate => true
+    :resume => @suspended_from is some(:active)
+    :isolate | :suspend | :close(_) => false
   }
 }
 
 pub spec fn Step.is_valid_at(self, stage: Stage) -> Bool {
   is_allowed(@transition, stage)
     and is_form_for(@form, stage)
-    and @form.is_complete()
     and if @transition is :close(closure) { closure.meets(required) }
 }
 
@@ -259,20 +280,23 @@ pub spec fn is_form_for<Site: StageForms>(form: StageForm<Site>, stage: Stage) -
   }
 }
 
-pub spec fn StageForm.is_complete(self) -> Bool {
+// Whether it meets all of its rules, including those for starting work.
+pub spec fn StageForm.is_complete(self) -> Bool { @meets_rules(starts_work: true) }
+
+pub spec fn StageForm.meets_rules(self, starts_work: Bool) -> Bool {
   match self {
-    :issued(form) => form.meets(required)
-    :isolated(form) => form.meets(required)
-    :active(form) => form.meets(required)
-    :suspended(form) => form.meets(required)
+    :issued(form) => form.meets(form_rule(starts_work))
+    :isolated(form) => form.meets(form_rule(starts_work))
+    :active(form) => form.meets(form_rule(starts_work))
+    :suspended(form) => form.meets(form_rule(starts_work))
   }
 }
 
-pub spec fn StageForm.has_fault(self, fault: Fault) -> Bool {
+pub spec fn StageForm.has_fault(self, fault: Fault, starts_work: Bool) -> Bool {
   match self {
-    :issued(form) => form.has_fault(required, "issued", fault)
-    :isolated(form) => form.has_fault(required, "isolated", fault)
-    :active(form) => form.has_fault(required, "active", fault)
-    :suspended(form) => form.has_fault(required, "suspended", fault)
+    :issued(form) => form.has_fault(form_rule(starts_work), "issued", fault)
+    :isolated(form) => form.has_fault(form_rule(starts_work), "isolated", fault)
+    :active(form) => form.has_fault(form_rule(starts_work), "active", fault)
+    :suspended(form) => form.has_fault(form_rule(starts_work), "suspended", fault)
   }
 }

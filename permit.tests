@@ -93,6 +93,16 @@ test "a closed permit refuses everything" {
 
 type Action = isolate | activate | suspend | resume | close
 
+fn transition_for<Site: StageForms>(action: Action, closure: Site.Closed) -> Transition<Site> {
+  match action {
+    :isolate => :isolate
+    :activate => :activate
+    :suspend => :suspend
+    :resume => :resume
+    :close => :close(closure)
+  }
+}
+
 // Most generated sheets have to be good ones, or few permits would get far.
 type Sample = Int where 0 <= it <= 15
 
@@ -140,14 +150,7 @@ test "any series of attempts agrees with a plain model" (attempts: List<Attempt>
       stage
     }
 
-    transition: Transition<Yard> = match attempt.action {
-      :isolate => :isolate
-      :activate => :activate
-      :suspend => :suspend
-      :resume => :resume
-      :close => :close(closure)
-    }
-
+    transition = transition_for<Yard>(attempt.action, closure)
     next = model_next(visited, attempt.action)
     var expected = List<Text>()
     if next is none {
@@ -183,4 +186,74 @@ test "any series of attempts agrees with a plain model" (attempts: List<Attempt>
   }
 
   expect replayed == permit
+}
+
+// A site whose forms have a rule for starting work, at the stages that work can start from.
+data Watch { has_fire_watch: Bool = false, hours: Int? = none }
+
+Watch is Form {
+  has_fire_watch as required.for_starting_work(), hours as required.between(1, 12)
+}
+
+data Dock {}
+
+Dock is StageForms {
+  Issued = Sheet
+  Isolated = Watch
+  Active = Sheet
+  Suspended = Watch
+  Closed = Sheet
+}
+
+test "a rule for starting work is listed in its place among the others, and only to start work" {
+  var permit = Permit<Dock>.issue()
+  permit.attempt(:isolate, :issued(signed()))
+  too_long = "isolated.hours is 16, but must be at most 12"
+  transition: Transition<Dock> = each(:activate, :suspend)
+  form: StageForm<Dock> = :isolated(Watch { hours: 16 })
+
+  preview = Refusal { unmet: permit.unmet_rules(transition, form) }
+  expect "{preview}"
+    == if transition is :activate {
+      "isolated.has_fire_watch is missing; {too_long}"
+    } else {
+      too_long
+    }
+
+  permit.attempt(transition, form) catch refusal { expect refusal == preview }
+  expect permit.stage == :isolated
+}
+
+test "any series of requests only needs a fire watch to start work" (
+  requests: List<(Action, Bool)>,
+) {
+  var permit = Permit<Dock>.issue(), visited: List<Stage> = [:issued]
+  for (action, has_fire_watch) in requests {
+    stage = visited[visited.size - 1]
+    watch = Watch { has_fire_watch, hours: 8 }
+    form: StageForm<Dock> = match stage {
+      :issued => :issued(signed())
+      :isolated => :isolated(watch)
+      :active => :active(signed())
+      :suspended => :suspended(watch)
+      :closed => break
+    }
+
+    next = model_next(visited, action)
+    var expected = List<Unmet>()
+    if next is none { expected.push(:not_allowed(stage)) }
+    lacks_watch = not has_fire_watch and stage is :isolated | :suspended
+    if lacks_watch and (action is :activate or next is some(:active)) {
+      expected.push(:field(Fault { field: "{stage}.has_fire_watch", problem: :missing }))
+    }
+
+    // Closing is only previewed, or few permits would get far.
+    transition = transition_for<Dock>(action, signed())
+    expect permit.unmet_rules(transition, form) == expected
+    if expected.is_empty() and action is not :close {
+      permit.attempt(transition, form)
+      expect permit.stage == next
+      visited.push(permit.stage)
+    }
+  }
 }

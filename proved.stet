@@ -49,6 +49,7 @@ pub fn work_is_safe(
 // Each standard form asks for just what's written here, no less and no more.
 pub proof fn standard_forms_are_checked(form: StageForm<Standard>, closure: standard.ClosureForm) {
   claim form.faults().is_empty() == is_filled_in(form)
+  claim form.faults(starts_work: false).is_empty() == is_signed_off(form)
   claim find_faults(closure, "closed").is_empty()
     == (closure.is_area_safe and not closure.supervisor.is_blank())
 }
@@ -224,13 +225,42 @@ pub proof fn entries_are_checked(form: Entries) {
       and not form.signers.1.is_blank())
 }
 
+pub data Entrance { probe: Probe?, levels: List<Int>, has_radio: Bool }
+
+Entrance is Form {
+  probe as required.for_starting_work(), levels as optional.at_least(1).for_starting_work()
+}
+
+pub data Starts { entries: Entries, entrances: List<Entrance>, spare: Entrance? }
+
+Starts is Form {
+  entries as required.for_starting_work(), spare as optional.for_starting_work()
+}
+
+spec fn is_ready(entrance: Entrance) -> Bool {
+  entrance.probe is some(probe)
+    and is_good(probe)
+    and entrance.has_radio
+    and every level in entrance.levels { level >= 1 }
+}
+
+pub proof fn starts_are_checked(form: Starts) {
+  claim find_faults(form, "form").is_empty()
+    == (find_faults(form.entries, "form").is_empty()
+      and form.entrances.size >= 1
+      and (every entrance in form.entrances { is_ready(entrance) })
+      and if form.spare is some(spare) { is_ready(spare) })
+  claim find_faults(form, "form", starts_work: false).is_empty()
+    == (form.entrances.size >= 1 and every entrance in form.entrances { entrance.has_radio })
+}
+
 pub data Assorted {}
 
 Assorted is StageForms {
   Issued = Sections
   Isolated = Lists
   Active = NestedLists
-  Suspended = Entries
+  Suspended = Starts
   Closed = Probe
 }
 

@@ -56,7 +56,9 @@ pub data IsolationForm {
 }
 
 IsolationForm is Form {
-  points as required, gas_test as required, supervisor as required
+  points as required.for_starting_work()
+  gas_test as required.for_starting_work()
+  supervisor as required
 }
 
 // This form has to be accepted before work can be suspended. So its readings have no bounds, or a
@@ -75,7 +77,7 @@ WorkForm is Form {
 pub data SuspensionForm { reason: Text = "", gas_test: GasTest = GasTest {}, supervisor: Text = "" }
 
 SuspensionForm is Form {
-  reason as required, gas_test as required, supervisor as required
+  reason as required, gas_test as required.for_starting_work(), supervisor as required
 }
 
 pub data ClosureForm { is_area_safe: Bool = false, supervisor: Text = "" }
