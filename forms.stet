@@ -114,6 +114,10 @@ pub trait Form reads {
     // This is why two fields never report the same fault.
     claim every fault in result { is_within(fault.field, field) }
 
+  // Returns the path of a field inside it whose rule is for starting work. `seen` names the forms
+  // that have been searched, since a form may contain itself.
+  find_starting_field(_field: Str, edit _seen: List<Text>) -> Text? uses nothing { none }
+
   // Whether it meets all of its rules that apply.
   spec meets(self, rule: Rule) -> Bool
 
@@ -149,8 +153,7 @@ every record of Form is Form {
       // Short forms are proved without these steps, but long ones aren't (test/release.sh).
       invariant lists_parts(found, self, rule, field, names)
 
-      // A tuple's parts have no names, so they go by their positions.
-      path = if Self.facts.is_tuple { "{field}.{part.index}" } else { "{field}.{part.name}" }
+      path = path_of(field, part.name, part.index)
       part_rule = rule.for_part(part.note)
       faults = if part_rule.applies() { self[part].faults(part_rule, path) } else { List<Fault>() }
 
@@ -173,6 +176,19 @@ every record of Form is Form {
     // This turns the invariant into the claims.
     proof lists_every_part(found, self, rule, field, names)
     found
+  }
+
+  fn find_starting_field(field: Str, edit seen: List<Text>) -> Text? {
+    if seen.has(Self.facts.full_name) { return none }
+
+    seen.push(Self.facts.full_name)
+    for part<F> in Self {
+      path = path_of(field, part.name, part.index)
+      if (part.note else required).is_for_starting_work { return path }
+      if F.find_starting_field(path, edit seen) is some(inner) { return inner }
+    }
+
+    none
   }
 
   spec fn meets(self, rule: Rule) -> Bool {
@@ -261,6 +277,10 @@ Optional<T: Form> is Form {
     if self is some(value) { value.faults(rule, field) } else { faults_of_blank(rule, field) }
   }
 
+  fn find_starting_field(field: Str, edit seen: List<Text>) -> Text? {
+    T.find_starting_field(field, edit seen)
+  }
+
   spec fn meets(self, rule: Rule) -> Bool {
     if self is some(value) { value.meets(rule) } else { not rule.is_required }
   }
@@ -299,6 +319,10 @@ List<T: Form> is Form {
     }
 
     found
+  }
+
+  fn find_starting_field(field: Str, edit seen: List<Text>) -> Text? {
+    T.find_starting_field("{field}[0]", edit seen)
   }
 
   spec fn meets(self, rule: Rule) -> Bool {
@@ -372,6 +396,11 @@ every variant of Nothing is Form {
   fn faults(self, _rule: Rule, _field: Str) -> List<Fault> { [] }
   spec fn meets(self, _rule: Rule) -> Bool { true }
   spec fn has_fault(self, _rule: Rule, _field: [u8], _fault: Fault) -> Bool { false }
+}
+
+// A tuple's parts have no names, so they go by their positions.
+fn path_of(field: Str, name: Str, index: Int) -> Text {
+  if name.is_empty() { "{field}.{index}" } else { "{field}.{name}" }
 }
 
 fn faults_of_blank(rule: Rule, field: Str) -> List<Fault> {

@@ -10,6 +10,7 @@ must be proved
 must only panic explicitly
 
 import json { Json }
+import type_parts { Refused }
 import ./forms { Fault, Form, find_faults, form_rule, has_no_repeats, required }
 
 pub type Stage = issued | isolated | active | suspended | closed
@@ -21,6 +22,21 @@ pub trait StageForms {
   type Active: Form + Owned + Copy
   type Suspended: Form + Owned + Copy
   type Closed: Form + Owned + Copy
+
+  // The build works this out for each site, and stops if it fails.
+  internal const has_usable_forms: Bool = check_no_starting_rule<Self.Issued>(:issued)
+    and check_no_starting_rule<Self.Active>(:active)
+    and check_no_starting_rule<Self.Closed>(:closed)
+}
+
+// Refuses a rule for starting work on a form that never starts any, where it would be ignored.
+fn check_no_starting_rule<F: Form>(stage: Stage) -> Bool {
+  var seen = List<Text>()
+  field = F.find_starting_field(stage.name, edit seen) else return true
+  fail Refused {
+    message: "`{field}` has a rule for starting work, but the {stage} stage's form never starts "
+      + "work. Remove `for_starting_work()`, or move the field to the isolated or suspended form.",
+  }
 }
 
 // The form of the stage that a permit is leaving.
@@ -82,6 +98,7 @@ pub type Permit<Site: StageForms> {
 pub fn Permit.issue() -> Permit<Site> {
   claim result.stage is :issued and result.history.is_empty()
 
+  _ = Site.has_usable_forms  // For a generic site, the build only works it out if it's named.
   Permit { stage: :issued, suspended_from: none, history: [] }
 }
 

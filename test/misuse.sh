@@ -10,9 +10,16 @@ cd "$site"
 cp "$package/package.stet" .
 stet add "$package" plant/permit > log 2>&1 || { cat log; exit 1; }
 
-# Builds a program that has the declarations $2, and hands in a $1 as its issue form. $3 is an extra
-# line for its main.
+stage=Issued
+
+# Builds a program that has the declarations $2, and hands in a $1 as the form of $stage. $3 is an
+# extra line for its main.
 build() {
+  case $stage in
+    Closed) request=":close($1 {}), :issued(standard.IssueForm {})" ;;
+    *) request=":suspend, :$(echo "$stage" | tr A-Z a-z)($1 {})" ;;
+  esac
+
   cat > main.stet <<END
 import plant/permit { Permit, StageForms }
 import plant/permit/forms { Form, optional, required }
@@ -23,20 +30,25 @@ $2
 data Site {}
 
 Site is StageForms {
-  Issued = $1
-  Isolated = standard.IsolationForm
-  Active = standard.WorkForm
-  Suspended = standard.SuspensionForm
-  Closed = standard.ClosureForm
+$(form_at Issued IssueForm "$1")
+$(form_at Isolated IsolationForm "$1")
+$(form_at Active WorkForm "$1")
+$(form_at Suspended SuspensionForm "$1")
+$(form_at Closed ClosureForm "$1")
 }
 
 fn main() {
   var permit = Permit<Site>.issue()
-  permit.attempt(:isolate, :issued($1 {}))
+  permit.attempt($request)
   ${3:-}
 }
 END
   stet build main.stet --dev -o main > log 2>&1
+}
+
+# The line that gives the stage $1 the standard form $2, or the form $3 if it's $stage.
+form_at() {
+  if [ "$1" = "$stage" ]; then echo "  $1 = $3"; else echo "  $1 = standard.$2"; fi
 }
 
 fail() {
@@ -135,6 +147,33 @@ accepts 'Sheet<Int>' "$generic"
 refuses "\`entry\` has bounds, but isn't a number." 'Sheet<Text>' "$generic"
 refuses "\`entry\` has bounds, but isn't a number." Book "$generic
 data Book { sheets: List<Sheet<Text>?> = [] }"
+
+# A rule for starting work can only be on a form that can start work, however deep it is.
+watch='data Watch { has_fire_watch: Bool = false, hours: Int? = none }
+Watch is Form { has_fire_watch as required.for_starting_work(), hours as required.between(1, 12) }'
+
+for stage in Isolated Suspended; do accepts Watch "$watch"; done
+for stage in Issued Active Closed; do
+  name=$(echo "$stage" | tr A-Z a-z)
+  refuses "\`$name.has_fire_watch\` has a rule for starting work, but the $name stage's form never" \
+    Watch "$watch"
+done
+
+stage=Issued
+refuses '`issued.entry[0].1.has_fire_watch` has a rule for starting work' \
+  Sheet "$(sheet 'List<(Text, Watch?)>? = none' optional)
+$watch"
+refuses '`issued.points` has a rule for starting work' standard.IsolationForm ''
+
+# The search for one ends in a form that contains itself, and takes no form or tuple for another.
+accepts Sheet "$(sheet 'List<Sheet?> = []' optional)"
+refuses '`issued.last.entry.1.has_fire_watch` has a rule for starting work' Book "$watch
+data Page<T: Owned> { entry: T? = none }
+data Book {
+  annexes: List<Book> = [],
+  first: Page<(Text, Text)>? = none,
+  last: Page<(Text, Watch)>? = none,
+}"
 
 # A site's own form needs no line for JSON, and if it never saves a history, JSON needn't be able to
 # write the form at all.
