@@ -99,6 +99,22 @@ refuses "$unanswered" Sheet "$(sheet 'Gas = Gas { flammable: 0 }' required)
 data Gas { flammable: Int, tested_by: Text = \"\" }
 Gas is Form { flammable as required.between(0, 50) }"
 
+# Nor may a default that could be cleared, since nothing shows whether anyone looked at it.
+refuses "$unanswered" Sheet "$(sheet 'Int? = 0' 'required.between(0, 50)')"
+for field in 'Int? = 0' 'Bool = true' 'Text = "Ana"' 'standard.Energy? = :chemical' \
+  'List<Int> = [0]' '(Text, Text) = ("Ana", "")' \
+  'standard.GasTest = standard.GasTest { oxygen: 209 }' \
+  'standard.GasTest? = standard.GasTest { oxygen: 209 }'; do
+  refuses "$unanswered" Sheet "$(sheet "$field" required)"
+done
+
+inner_unanswered='`entry` is optional, but its default would pass for a required answer inside it.'
+refuses "$inner_unanswered" \
+  Sheet "$(sheet 'standard.GasTest? = standard.GasTest { oxygen: 209 }' optional)"
+accepts Sheet "$(sheet 'standard.GasTest = standard.GasTest {}' required)"
+accepts Sheet "$(sheet 'List<standard.IsolationPoint> = [standard.IsolationPoint {}]' required)"
+accepts Sheet "$(sheet 'Text = "None"' optional)"
+
 # Puts $type and its $value inside one more tuple or section.
 wrap() {
   case $1 in
