@@ -115,21 +115,25 @@ accepts Sheet "$(sheet 'standard.GasTest = standard.GasTest {}' required)"
 accepts Sheet "$(sheet 'List<standard.IsolationPoint> = [standard.IsolationPoint {}]' required)"
 accepts Sheet "$(sheet 'Text = "None"' optional)"
 
-# Puts $type and its $value inside one more tuple or section.
+# Puts $type and its $value inside one more tuple, section or list.
 wrap() {
   case $1 in
     first) type="($type, Text)" value="($value, \"\")" ;;
     last) type="(Text, $type)" value="(\"\", $value)" ;;
     section) type="Section<$type>" value="Section { inner: $value }" ;;
+    maybe) type="Section<$type>?" value="Section { inner: $value }" ;;
+    row) type="List<$type>" value="[$value]" ;;
   esac
 }
 
-# A form whose one field holds a $1 with the default $2, inside the wrappers that follow.
+rule=required
+
+# A form whose one field has $rule, and holds a $1 with the default $2 in the wrappers that follow.
 wrapped() {
   type=$1 value=$2
   shift 2
   for wrapper in "$@"; do wrap "$wrapper"; done
-  sheet "$type = $value" required
+  sheet "$type = $value" "$rule"
   echo "$shift_type"
   echo 'data Section<T: Owned> { signer: Text = "", inner: T }'
 }
@@ -148,6 +152,51 @@ for outer in first last section; do
 data Stops { count: Int = 0 }
 Stops is Form { count as optional }"
 done
+
+# That goes for every kind of field, whose default is $2 when it's blank and $3 when it's filled in.
+# Each is tried bare and in each wrapper, and under each kind of rule.
+only_starts_blank() {
+  for wrappers in '' first last section maybe row 'row row' 'maybe row' 'row last'; do
+    accepts Sheet "$(wrapped "$1" "$2" $wrappers)"
+    refuses "$unanswered" Sheet "$(wrapped "$1" "$3" $wrappers)"
+  done
+
+  stage=Isolated rule='required.for_starting_work()'
+  accepts Sheet "$(wrapped "$1" "$2")"
+  refuses "$unanswered" Sheet "$(wrapped "$1" "$3")"
+  refuses "$unanswered" Sheet "$(wrapped "List<$1>" "[$2, $3]" section)"
+
+  stage=Issued rule=optional
+  accepts Sheet "$(wrapped "$1" "$3")"
+  accepts Sheet "$(wrapped "$1" "$3" row)"
+  refuses "$inner_unanswered" Sheet "$(wrapped "$1" "$3" maybe)"
+  refuses "$inner_unanswered" Sheet "$(wrapped "$1" "$3" section row)"
+  rule=required
+}
+
+only_starts_blank 'Int?' none 0
+only_starts_blank 'Shift?' none :day
+only_starts_blank Bool false true
+only_starts_blank 'Bool?' false true
+only_starts_blank Text '" "' '"Ana"'
+only_starts_blank 'Text?' '""' '"Ana"'
+
+# A section that requires nothing is complete as it stands, so it would answer for a required list
+# or optional by just being there.
+remarks='data Remarks { words: Text = "" }
+Remarks is Form { words as optional }'
+
+for field in 'Remarks? = Remarks {}' 'List<Remarks> = [Remarks {}]'; do
+  refuses "$unanswered" Sheet "$(sheet "$field" required)
+$remarks"
+  accepts Sheet "$(sheet "$field" optional)
+$remarks"
+done
+
+# A default is also checked in a form that contains itself.
+accepts Sheet 'data Sheet { signer: Text = "", entry: List<Sheet> = [Sheet { entry: [] }] }'
+refuses "$unanswered" \
+  Sheet 'data Sheet { signer: Text = "", entry: List<Sheet> = [Sheet { signer: "Ana", entry: [] }] }'
 
 # Only a section that can be left out can be optional.
 refuses "\`entry\` is declared optional, but can't be left out." \
