@@ -90,16 +90,23 @@ Fault is Shown {
   }
 }
 
-// A form, or anything that can be a field of one.
-pub trait Form reads {
+// A required field that's filled in, and what to write there so that it isn't.
+pub data Answer { field: Text, blank: Text }
+
+// A form, or anything that can be a field of one. It only `builds` to see each field's default.
+pub trait Form reads, builds {
   note Rule
 
   else "A form's field can be an Int, a Text, a Bool, a choice, a form, or a List or optional of those."
 
   const takes_bounds: Bool = false
 
-  // Whether it always holds an answer, as a plain number does, or a form that requires one.
-  const is_never_blank: Bool = false
+  // Whether it's an answer just by being there, as a plain number is, or a form that asks for
+  // nothing.
+  const is_never_missing: Bool = false
+
+  // What to write so that it starts out blank.
+  const blank: Str = "none, and add `?` to its type"
 
   // Whether it's a form, which goes by its own rules whatever the enclosing form declares.
   const is_section: Bool = false
@@ -113,6 +120,15 @@ pub trait Form reads {
     claim has_no_repeats(result)
     // This is why two fields never report the same fault.
     claim every fault in result { is_within(fault.field, field) }
+
+  // Finds a required field that this value fills in, whether or not it's within its bounds.
+  find_answer(self, rule: Rule, field: Str) -> Answer? uses nothing {
+    if not rule.is_required or @faults(rule, field).any(fault => fault.problem is :missing) {
+      return none
+    }
+
+    Answer { field, blank: Self.blank }
+  }
 
   // Returns the path of a field inside it whose rule is for starting work. `seen` names the forms
   // that have been searched, since a form may contain itself.
@@ -141,7 +157,7 @@ pub fn find_faults(form: any Form, name: Str, starts_work: Bool = true) -> List<
 
 every record of Form is Form {
   is_section = true
-  is_never_blank = has_part_never_blank<Self>()
+  is_never_missing = has_no_part_to_miss<Self>()
   has_usable_rules = check_rules<Self>()
 
   fn faults(self, rule: Rule, field: Str) -> List<Fault> {
@@ -176,6 +192,15 @@ every record of Form is Form {
     // This turns the invariant into the claims.
     proof lists_every_part(found, self, rule, field, names)
     found
+  }
+
+  fn find_answer(self, rule: Rule, field: Str) -> Answer? {
+    for part in Self {
+      path = path_of(field, part.name, part.index)
+      if self[part].find_answer(rule.for_part(part.note), path) is some(answer) { return answer }
+    }
+
+    none
   }
 
   fn find_starting_field(field: Str, edit seen: List<Text>) -> Text? {
@@ -225,15 +250,16 @@ spec fn part_has_fault<R: record of Form>(
   false
 }
 
-fn has_part_never_blank<R: record of Form>() -> Bool {
+fn has_no_part_to_miss<R: record of Form>() -> Bool {
   for part<F> in R {
-    if (part.note else required).is_required and F.is_never_blank { return true }
+    if (part.note else required).is_required and not F.is_never_missing { return false }
   }
 
-  false
+  true
 }
 
-// Refuses a rule that would be ignored, and bounds that no number could meet.
+// Refuses a rule that would be ignored, bounds that no number could meet, and a default that would
+// pass for an answer.
 fn check_rules<R: record of Form>() -> Bool {
   for part<F> in R {
     rule = part.note else required
@@ -245,23 +271,22 @@ fn check_rules<R: record of Form>() -> Bool {
       fail Refused { message: "`{part.name}` can't be between {low} and {high}.", at: part.place }
     }
 
-    // With no default, such a field is safe, since the form can't be made without a value for it.
-    if rule.is_required and F.is_never_blank and part.has_default {
-      advice = if F.is_section {
-        "Add `?` to each plain Int or choice inside it, and default those to none."
-      } else {
-        "Add `?` to its type and default it to none, or declare it `optional`."
-      }
-
+    if not rule.is_required and F.is_section {
       fail Refused {
-        message: "`{part.name}` is required, but its default would pass for an answer. {advice}",
+        message: "`{part.name}` is declared optional, but can't be left out. Add `?` to its type.",
         at: part.place,
       }
     }
 
-    if not rule.is_required and F.is_section {
+    if part.default() is some(value) and value.find_answer(rule, part.name) is some(answer) {
+      problem = if rule.is_required {
+        "is required, but its default would pass for an answer."
+      } else {
+        "is optional, but its default would pass for a required answer inside it."
+      }
+
       fail Refused {
-        message: "`{part.name}` is declared optional, but can't be left out. Add `?` to its type.",
+        message: "`{part.name}` {problem} Default `{answer.field}` to {answer.blank}.",
         at: part.place,
       }
     }
@@ -275,6 +300,13 @@ Optional<T: Form> is Form {
 
   fn faults(self, rule: Rule, field: Str) -> List<Fault> {
     if self is some(value) { value.faults(rule, field) } else { faults_of_blank(rule, field) }
+  }
+
+  fn find_answer(self, rule: Rule, field: Str) -> Answer? {
+    value = try self
+    if rule.is_required and T.is_never_missing { return Answer { field, blank: "none" } }
+
+    value.find_answer(rule, field)
   }
 
   fn find_starting_field(field: Str, edit seen: List<Text>) -> Text? {
@@ -321,6 +353,15 @@ List<T: Form> is Form {
     found
   }
 
+  fn find_answer(self, rule: Rule, field: Str) -> Answer? {
+    for index, item in self {
+      if rule.is_required and T.is_never_missing { return Answer { field, blank: "[]" } }
+      if item.find_answer(rule, "{field}[{index}]") is some(answer) { return answer }
+    }
+
+    none
+  }
+
   fn find_starting_field(field: Str, edit seen: List<Text>) -> Text? {
     T.find_starting_field("{field}[0]", edit seen)
   }
@@ -337,7 +378,7 @@ List<T: Form> is Form {
 
 Int is Form {
   takes_bounds = true
-  is_never_blank = true
+  is_never_missing = true
 
   fn faults(self, rule: Rule, field: Str) -> List<Fault> {
     var found = List<Fault>()
@@ -365,6 +406,8 @@ Int is Form {
 
 // Whitespace isn't a signature.
 Text is Form {
+  blank = `""`
+
   fn faults(self, rule: Rule, field: Str) -> List<Fault> {
     if @is_blank() { faults_of_blank(rule, field) } else { [] }
   }
@@ -378,6 +421,8 @@ Text is Form {
 
 // A Bool is a box to tick, so a required one has to be true.
 Bool is Form {
+  blank = "false"
+
   fn faults(self, rule: Rule, field: Str) -> List<Fault> {
     if self { [] } else { faults_of_blank(rule, field) }
   }
@@ -391,7 +436,7 @@ Bool is Form {
 
 // A choice from a list, where every case is a valid answer.
 every variant of Nothing is Form {
-  is_never_blank = true
+  is_never_missing = true
 
   fn faults(self, _rule: Rule, _field: Str) -> List<Fault> { [] }
   spec fn meets(self, _rule: Rule) -> Bool { true }

@@ -77,26 +77,28 @@ test "a section that's filled in follows its own rules, even if it's optional" {
 type Shift = day | night
 
 data Briefing {
-  leader: Text = "Ana",
+  leader: Text,
   remarks: Text = "",
-  is_understood: Bool = true,
+  is_understood: Bool,
   has_radio: Bool = false,
-  shift: Shift? = :day,
+  shift: Shift?,
 }
 
 Briefing is Form { remarks as optional, has_radio as optional }
 
+fn briefing() -> Briefing { Briefing { leader: "Ana", is_understood: true, shift: :day } }
+
 test "optional text may be blank, and an optional box unticked" {
-  expect messages(Briefing {}) == []
+  expect messages(briefing()) == []
 }
 
 test "text that's only whitespace is missing" {
   leader = each("", " \t\n", "\u{a0}", "\u{200b}")
-  expect messages(Briefing { leader }) == ["form.leader is missing"]
+  expect messages(Briefing { ..briefing(), leader }) == ["form.leader is missing"]
 }
 
 test "a required box has to be ticked, and a required choice made" {
-  expect messages(Briefing { is_understood: false, shift: none })
+  expect messages(Briefing { ..briefing(), is_understood: false, shift: none })
     == ["form.is_understood is missing", "form.shift is missing"]
 }
 

@@ -108,6 +108,14 @@ for field in 'Int? = 0' 'Bool = true' 'Text = "Ana"' 'standard.Energy? = :chemic
   refuses "$unanswered" Sheet "$(sheet "$field" required)"
 done
 
+# The error says which field it is, and what to write.
+refuses 'Default `entry` to none, and add `?` to its type.' Sheet "$(sheet 'Int = 0' required)"
+refuses 'Default `entry` to none.' Sheet "$(sheet 'Int? = 0' required)"
+refuses 'Default `entry` to false.' Sheet "$(sheet 'Bool = true' required)"
+refuses 'Default `entry` to [].' Sheet "$(sheet 'List<Int> = [0]' required)"
+refuses 'Default `entry[1].0` to "".' \
+  Sheet "$(sheet 'List<(Text, Text)> = [("", ""), ("Ana", "")]' required)"
+
 inner_unanswered='`entry` is optional, but its default would pass for a required answer inside it.'
 refuses "$inner_unanswered" \
   Sheet "$(sheet 'standard.GasTest? = standard.GasTest { oxygen: 209 }' optional)"
@@ -245,7 +253,27 @@ data Book {
 accepts Sheet "import json
 $(sheet 'Int? = none' required)" 'Console.print(json.encode(permit.history))'
 accepts Sheet 'type Sheet { entry: Int? = none }
-Sheet is Form { may read }'
+Sheet is Form { may read, build }'
+
+# A private field's default can't pass for an answer either.
+refuses "$unanswered" Sheet 'type Sheet { entry: Int? = 0 }
+Sheet is Form { may read, build }'
+
+# A type whose `faults` the site wrote is still a field, and its default goes by what that finds.
+signature='import plant/permit/forms { Fault, Rule }
+data Signature { name: Text }
+Signature is Form {
+  fn faults(self, rule: Rule, field: Str) -> List<Fault> { @name.faults(rule, field) }
+  spec fn meets(self, rule: Rule) -> Bool { @name.meets(rule) }
+  spec fn has_fault(self, rule: Rule, field: [u8], fault: Fault) -> Bool {
+    @name.has_fault(rule, field, fault)
+  }
+}'
+
+accepts Sheet "$signature
+$(sheet 'Signature = Signature { name: "" }' required)"
+refuses "$unanswered" Sheet "$signature
+$(sheet 'Signature = Signature { name: "Ana" }' required)"
 
 # Only `attempt` can change a permit.
 refuses 'readonly' standard.IssueForm '' 'permit.stage = :active'
