@@ -206,6 +206,13 @@ accepts Sheet 'data Sheet { signer: Text = "", entry: List<Sheet> = [Sheet { ent
 refuses "$unanswered" \
   Sheet 'data Sheet { signer: Text = "", entry: List<Sheet> = [Sheet { signer: "Ana", entry: [] }] }'
 
+# An optional field has to be one that can be left out, so its default has to be within its bounds.
+out_of_bounds="\`entry\` can't be left out, since its default is out of bounds:"
+refuses "$out_of_bounds entry is 0, but must be at least 1." \
+  Sheet "$(sheet 'Int = 0' 'optional.between(1, 12)')"
+accepts Sheet "$(sheet 'Int = 0' 'optional.between(0, 12)')"
+./main > log 2>&1 || fail "This should have accepted the form with its field left out:"
+
 # Only a section that can be left out can be optional.
 refuses "\`entry\` is declared optional, but can't be left out." \
   Sheet "$(sheet 'standard.GasTest = standard.GasTest {}' optional)"
