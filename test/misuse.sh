@@ -213,6 +213,34 @@ refuses "$out_of_bounds entry is 0, but must be at least 1." \
 accepts Sheet "$(sheet 'Int = 0' 'optional.between(0, 12)')"
 ./main > log 2>&1 || fail "This should have accepted the form with its field left out:"
 
+# Wherever such a default is written, the form either doesn't build or is accepted as it stands.
+hours='data Hours { count: Int = 1 }
+Hours is Form { count as optional.between(1, 12) }'
+
+for count in 0 1 12 13; do
+  for field in "Int = $count" "Int? = $count" "List<Int?> = [none, 5, $count]" \
+    "Hours = Hours { count: $count }" "Hours? = Hours { count: $count }" \
+    "List<(Hours, Hours)> = [(Hours {}, Hours { count: $count })]"; do
+    case $field in
+      'Hours ='*) form=$(sheet "$field" required) ;;
+      *Hours*) form=$(sheet "$field" optional) ;;
+      *) form=$(sheet "$field" 'optional.between(1, 12)') ;;
+    esac
+
+    case $count in
+      0 | 13) refuses "$out_of_bounds" Sheet "$form
+$hours" ;;
+      *) accepts Sheet "$form
+$hours"
+        ./main > log 2>&1 || fail "This should have accepted the form as it stands:" ;;
+    esac
+  done
+done
+
+stage=Isolated
+refuses "$out_of_bounds" Sheet "$(sheet 'Int = 0' 'optional.at_least(1).for_starting_work()')"
+stage=Issued
+
 # Only a section that can be left out can be optional.
 refuses "\`entry\` is declared optional, but can't be left out." \
   Sheet "$(sheet 'standard.GasTest = standard.GasTest {}' optional)"
