@@ -90,8 +90,8 @@ Fault is Shown {
   }
 }
 
-// A required field that's filled in, and what to write there so that it isn't.
-pub data Answer { field: Text, blank: Text }
+// Why a value can't be a default. `blank` is what to write for the required field that it answers.
+pub type Flaw = answers(field: Text, blank: Text) | out_of_bounds(Fault)
 
 // A form, or anything that can be a field of one. It only `builds` to see each field's default.
 pub trait Form reads, builds {
@@ -121,13 +121,14 @@ pub trait Form reads, builds {
     // This is why two fields never report the same fault.
     claim every fault in result { is_within(fault.field, field) }
 
-  // Finds a required field that this value fills in, whether or not it's within its bounds.
-  find_answer(self, rule: Rule, field: Str) -> Answer? uses nothing {
-    if not rule.is_required or @faults(rule, field).any(fault => fault.problem is :missing) {
-      return none
-    }
+  // Finds a reason why this value can't be a default. A required number that's out of its bounds
+  // still counts as an answer.
+  find_flaw(self, rule: Rule, field: Str) -> Flaw? uses nothing {
+    faults = @faults(rule, field)
+    if faults.any(fault => fault.problem is :missing) { return none }
+    if rule.is_required { return :answers(field, Self.blank) }
 
-    Answer { field, blank: Self.blank }
+    :out_of_bounds(try faults.first())
   }
 
   // Returns the path of a field inside it whose rule is for starting work. `seen` names the forms
@@ -194,10 +195,10 @@ every record of Form is Form {
     found
   }
 
-  fn find_answer(self, rule: Rule, field: Str) -> Answer? {
+  fn find_flaw(self, rule: Rule, field: Str) -> Flaw? {
     for part in Self {
       path = path_of(field, part.name, part.index)
-      if self[part].find_answer(rule.for_part(part.note), path) is some(answer) { return answer }
+      if self[part].find_flaw(rule.for_part(part.note), path) is some(flaw) { return flaw }
     }
 
     none
@@ -259,7 +260,7 @@ fn has_no_part_to_miss<R: record of Form>() -> Bool {
 }
 
 // Refuses a rule that would be ignored, bounds that no number could meet, and a default that would
-// pass for an answer.
+// pass for an answer or is out of bounds.
 fn check_rules<R: record of Form>() -> Bool {
   for part<F> in R {
     rule = part.note else required
@@ -278,21 +279,25 @@ fn check_rules<R: record of Form>() -> Bool {
       }
     }
 
-    if part.default() is some(value) and value.find_answer(rule, part.name) is some(answer) {
-      problem = if rule.is_required {
-        "is required, but its default would pass for an answer."
-      } else {
-        "is optional, but its default would pass for a required answer inside it."
-      }
-
-      fail Refused {
-        message: "`{part.name}` {problem} Default `{answer.field}` to {answer.blank}.",
-        at: part.place,
-      }
+    if part.default() is some(value) and value.find_flaw(rule, part.name) is some(flaw) {
+      fail Refused { message: "`{part.name}` {explain(flaw, rule)}", at: part.place }
     }
   }
 
   true
+}
+
+// Says what's wrong with the default of a field that has this rule, and what to write instead.
+fn explain(flaw: Flaw, rule: Rule) -> Text {
+  match flaw {
+    :answers(field, blank) if rule.is_required =>
+      "is required, but its default would pass for an answer. Default `{field}` to {blank}."
+    :answers(field, blank) =>
+      "is optional, but its default would pass for a required answer inside it. "
+        + "Default `{field}` to {blank}."
+    :out_of_bounds(fault) => "can't be left out, since its default is out of bounds: {fault}. "
+      + "Give it a default that's within them, or add `?` to its type and default it to none."
+  }
 }
 
 Optional<T: Form> is Form {
@@ -302,11 +307,11 @@ Optional<T: Form> is Form {
     if self is some(value) { value.faults(rule, field) } else { faults_of_blank(rule, field) }
   }
 
-  fn find_answer(self, rule: Rule, field: Str) -> Answer? {
+  fn find_flaw(self, rule: Rule, field: Str) -> Flaw? {
     value = try self
-    if rule.is_required and T.is_never_missing { return Answer { field, blank: "none" } }
+    if rule.is_required and T.is_never_missing { return :answers(field, "none") }
 
-    value.find_answer(rule, field)
+    value.find_flaw(rule, field)
   }
 
   fn find_starting_field(field: Str, edit seen: List<Text>) -> Text? {
@@ -353,10 +358,10 @@ List<T: Form> is Form {
     found
   }
 
-  fn find_answer(self, rule: Rule, field: Str) -> Answer? {
+  fn find_flaw(self, rule: Rule, field: Str) -> Flaw? {
     for index, item in self {
-      if rule.is_required and T.is_never_missing { return Answer { field, blank: "[]" } }
-      if item.find_answer(rule, "{field}[{index}]") is some(answer) { return answer }
+      if rule.is_required and T.is_never_missing { return :answers(field, "[]") }
+      if item.find_flaw(rule, "{field}[{index}]") is some(flaw) { return flaw }
     }
 
     none
