@@ -247,6 +247,12 @@ refuses "\`entry\` is declared optional, but can't be left out." \
 accepts Sheet "$(sheet 'standard.GasTest? = none' optional)"
 accepts Sheet "$(sheet 'List<standard.GasTest> = []' optional)"
 
+# A rule goes on a field, and would be ignored on a choice's case.
+on_case="is a choice's case, where a rule would be ignored."
+refuses "\`night\` $on_case" Sheet "$(sheet 'Shift? = none' required)
+$shift_type
+Shift is Form { night as required.at_most(4) }"
+
 # A generic form's rules are only checked once it's used, at any depth.
 generic='data Sheet<T: Owned> { entry: T? = none }
 Sheet<T: Form> is Form { entry as required.at_most(5) }'
