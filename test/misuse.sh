@@ -253,6 +253,24 @@ refuses "\`night\` $on_case" Sheet "$(sheet 'Shift? = none' required)
 $shift_type
 Shift is Form { night as required.at_most(4) }"
 
+# That's so for any rule on any case, however the choice is declared and wherever it's used.
+for choice in "$shift_type" 'table Shift | hours: Int { day | 12; night | 8 }'; do
+  for field in 'Shift? = none' 'List<(Text, Shift)> = []'; do
+    form="$(sheet "$field" optional)
+$choice"
+    accepts Sheet "$form
+Shift is Form"
+    for line in 'day as required' 'night as optional' 'day as required.for_starting_work()'; do
+      refuses "\`${line%% *}\` $on_case" Sheet "$form
+Shift is Form { $line }"
+    done
+  done
+done
+
+refuses "\`night\` $on_case" Sheet "$(sheet 'Shift<Int>? = none' required)
+type Shift<T> = day | night
+Shift<T> is Form { night as optional }"
+
 # A generic form's rules are only checked once it's used, at any depth.
 generic='data Sheet<T: Owned> { entry: T? = none }
 Sheet<T: Form> is Form { entry as required.at_most(5) }'
