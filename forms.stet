@@ -442,8 +442,27 @@ Bool is Form {
 // A choice from a list, where every case is a valid answer.
 every variant of Nothing is Form {
   is_never_missing = true
+  has_usable_rules = check_cases()
 
-  fn faults(self, _rule: Rule, _field: Str) -> List<Fault> { [] }
+  fn check_cases() -> Bool {
+    for case in Self {
+      if case.note is not none {
+        fail Refused {
+          message: "`{case.name}` is a choice's case, where a rule would be ignored. "
+            + "Declare the rule on a form's field.",
+          at: case.place,
+        }
+      }
+    }
+
+    true
+  }
+
+  fn faults(self, _rule: Rule, _field: Str) -> List<Fault> {
+    _ = Self.has_usable_rules  // As for a generic form.
+    []
+  }
+
   spec fn meets(self, _rule: Rule) -> Bool { true }
   spec fn has_fault(self, _rule: Rule, _field: [u8], _fault: Fault) -> Bool { false }
 }
