@@ -129,6 +129,21 @@ test "a suspended permit only needs a gas test to go back to work" {
   expect outcome(edit permit, :resume, :suspended(bare_suspension)) == "issued"
 }
 
+test "a signature that's only invisible characters is missing" {
+  var permit = Permit<Standard>.issue()
+  supervisor = each("\u{200e}", "\u{ad}", "\u{0}", "\u{200e}\u{ad} \u{0}")
+  expect outcome(edit permit, :isolate, :issued(IssueForm { ..issue_form, supervisor }))
+    == "issued.supervisor is missing"
+}
+
+test "any other signature is kept just as it was entered" {
+  var permit = Permit<Standard>.issue()
+  form = IssueForm { ..issue_form, supervisor: "\u{200e}Ana" }
+  expect outcome(edit permit, :isolate, :issued(form)) == "isolated"
+  expect permit.history[0].form is :issued(kept) and kept.supervisor == "\u{200e}Ana"
+  expect restore(json.encode(permit.history)) == permit
+}
+
 // Sites have histories like this one on file, so a change that can't read it loses their permits.
 const saved_history: Text = `[{"transition":"isolate","form":{"issued":`
   + `{"work":"Replace seal","location":"P-101","supervisor":"Ana"}}},`
@@ -168,6 +183,7 @@ test "a saved history that breaks a rule isn't restored" {
     (`"flammable":0,`, `"flammable":51,`),
     (`"flammable":0,`, ""),
     (`,"is_proved_dead":true`, ""),
+    (`"supervisor":"Cy"`, `"supervisor":"\u200e"`),
     (`"transition":"isolate"`, `"transition":"activate"`),
   )
 
