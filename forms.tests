@@ -97,6 +97,31 @@ test "text that's only whitespace is missing" {
   expect messages(Briefing { ..briefing(), leader }) == ["form.leader is missing"]
 }
 
+// Unicode's categories Cc and Cf, written out so that they don't come from the code's own tables.
+fn is_control_or_format(code: Int) -> Bool {
+  code is 0..=0x1f | 0x7f..=0x9f | 0xad | 0x600..=0x605 | 0x61c | 0x6dd | 0x70f | 0x890 | 0x891
+    or code is 0x8e2 | 0x180e | 0x200b..=0x200f | 0x202a..=0x202e | 0x2060..=0x2064
+    or code is 0x2066..=0x206f | 0xfeff | 0xfff9..=0xfffb | 0x110bd | 0x110cd | 0x13430..=0x1343f
+    or code is 0x1bca0..=0x1bca3 | 0x1d173..=0x1d17a | 0xe0001 | 0xe0020..=0xe007f
+}
+
+fn is_missing(text: Text) -> Bool { not find_faults(text, "").is_empty() }
+
+test "the blank characters are just whitespace, and the control and format characters" {
+  set_time_limit(120s)
+  for code in 0..=0x10ffff {
+    char = Char.of(u32(code)) else continue
+    text = "{char}"
+    expect is_missing(text) == (text.is_blank() or is_control_or_format(code))
+  }
+}
+
+test "text is missing just if all of its characters are blank" (picks: List<u8>) {
+  samples = [" ", "\u{0}", "\u{ad}", "\u{200e}", "\u{3000}", "\u{e0020}", "\u{5f20}", "A"]
+  text = picks.map(pick => samples[pick % 8]).join("")
+  expect is_missing(text) == picks.all(pick => pick % 8 < 6)
+}
+
 test "a required box has to be ticked, and a required choice made" {
   expect messages(Briefing { ..briefing(), is_understood: false, shift: none })
     == ["form.is_understood is missing", "form.shift is missing"]
