@@ -12,6 +12,7 @@ must be proved
 must only panic explicitly
 
 import type_parts { Nothing, Optional, Refused }
+import unicode
 
 part proofs/forms
 
@@ -409,18 +410,27 @@ Int is Form {
   }
 }
 
-// Whitespace isn't a signature.
+// Whether it has nothing but whitespace, and control and format characters. The zero-width spaces
+// that Stet's `is_blank` allows are all format characters.
+pub fn is_blank_text(text: Str) -> Bool {
+  // So a site can still prove that required text isn't `is_blank`.
+  claim if text.is_blank() { result }
+
+  text.is_blank()
+    or text.chars.all(char => char.is_space() or unicode.category(char) is :control | :format)
+}
+
 Text is Form {
   blank = `""`
 
   fn faults(self, rule: Rule, field: Str) -> List<Fault> {
-    if @is_blank() { faults_of_blank(rule, field) } else { [] }
+    if is_blank_text(self) { faults_of_blank(rule, field) } else { [] }
   }
 
-  spec fn meets(self, rule: Rule) -> Bool { not (rule.is_required and @is_blank()) }
+  spec fn meets(self, rule: Rule) -> Bool { not (rule.is_required and is_blank_text(self)) }
 
   spec fn has_fault(self, rule: Rule, field: [u8], fault: Fault) -> Bool {
-    @is_blank() and is_blank_fault(rule, field, fault)
+    is_blank_text(self) and is_blank_fault(rule, field, fault)
   }
 }
 

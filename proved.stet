@@ -5,7 +5,7 @@
 must be proved
 
 import json
-import ./forms { Form, find_faults, optional, required }
+import ./forms { Form, find_faults, is_blank_text, optional, required }
 import ./permit { Permit, StageForm, StageForms, Step, Transition }
 import ./standard { Standard }
 
@@ -20,8 +20,10 @@ pub fn work_is_safe(
     any step in permit.history {
       step.form is :isolated(isolation)
         and isolation.points.size >= 1
-        and not isolation.supervisor.is_blank()
-        and every point in isolation.points { point.is_proved_dead and not point.lock.is_blank() }
+        and not is_blank_text(isolation.supervisor)
+        and every point in isolation.points {
+          point.is_proved_dead and not is_blank_text(point.lock)
+        }
     }
   }
 
@@ -51,31 +53,31 @@ pub proof fn standard_forms_are_checked(form: StageForm<Standard>, closure: stan
   claim form.faults().is_empty() == is_filled_in(form)
   claim form.faults(starts_work: false).is_empty() == is_signed_off(form)
   claim find_faults(closure, "closed").is_empty()
-    == (closure.is_area_safe and not closure.supervisor.is_blank())
+    == (closure.is_area_safe and not is_blank_text(closure.supervisor))
 }
 
 spec fn is_filled_in(form: StageForm<Standard>) -> Bool {
   match form {
-    :issued(issue) => not issue.work.is_blank()
-      and not issue.location.is_blank()
-      and not issue.supervisor.is_blank()
+    :issued(issue) => not is_blank_text(issue.work)
+      and not is_blank_text(issue.location)
+      and not is_blank_text(issue.supervisor)
     :isolated(isolation) => isolation.points.size >= 1
       and (every point in isolation.points { is_locked_out(point) })
       and is_safe(isolation.gas_test)
-      and not isolation.gas_test.tested_by.is_blank()
-      and not isolation.supervisor.is_blank()
-    :active(work) => not work.supervisor.is_blank()
-    :suspended(suspension) => not suspension.reason.is_blank()
+      and not is_blank_text(isolation.gas_test.tested_by)
+      and not is_blank_text(isolation.supervisor)
+    :active(work) => not is_blank_text(work.supervisor)
+    :suspended(suspension) => not is_blank_text(suspension.reason)
       and is_safe(suspension.gas_test)
-      and not suspension.gas_test.tested_by.is_blank()
-      and not suspension.supervisor.is_blank()
+      and not is_blank_text(suspension.gas_test.tested_by)
+      and not is_blank_text(suspension.supervisor)
   }
 }
 
 spec fn is_locked_out(point: standard.IsolationPoint) -> Bool {
-  not point.tag.is_blank()
+  not is_blank_text(point.tag)
     and point.energy is not none
-    and not point.lock.is_blank()
+    and not is_blank_text(point.lock)
     and point.is_proved_dead
 }
 
@@ -88,7 +90,7 @@ spec fn is_safe(gas_test: standard.GasTest) -> Bool {
 
 // A supervisor's name is all that it takes to stop work, whatever the readings are.
 pub fn work_can_always_stop(edit permit: Permit<Standard>, form: standard.WorkForm) {
-  claim if old permit.stage is :active and not form.supervisor.is_blank() {
+  claim if old permit.stage is :active and not is_blank_text(form.supervisor) {
     succeeds and permit.stage is :suspended
   }
 
@@ -104,7 +106,7 @@ pub fn permit_can_always_stop(
 ) {
   spec is_stop = match transition {
     :suspend => old permit.stage is not :suspended
-    :close(closure) => closure.is_area_safe and not closure.supervisor.is_blank()
+    :close(closure) => closure.is_area_safe and not is_blank_text(closure.supervisor)
     :isolate | :activate | :resume => false
   }
 
@@ -118,9 +120,9 @@ pub fn permit_can_always_stop(
 spec fn is_signed_off(form: StageForm<Standard>) -> Bool {
   match form {
     :issued(_) | :active(_) => is_filled_in(form)
-    :isolated(isolation) => not isolation.supervisor.is_blank()
+    :isolated(isolation) => not is_blank_text(isolation.supervisor)
     :suspended(suspension) =>
-      not suspension.reason.is_blank() and not suspension.supervisor.is_blank()
+      not is_blank_text(suspension.reason) and not is_blank_text(suspension.supervisor)
   }
 }
 
@@ -175,7 +177,7 @@ pub proof fn lists_are_checked(form: Lists) {
       and form.retests.size >= 1
       and (every retest in form.retests { retest is some(reading) and 0 <= reading <= 50 })
       and form.crew.size >= 1
-      and (every name in form.crew { not name.is_blank() })
+      and (every name in form.crew { not is_blank_text(name) })
       and form.checks.size >= 1
       and every is_ticked in form.checks { is_ticked })
 }
@@ -191,7 +193,7 @@ pub proof fn nested_lists_are_checked(form: NestedLists) {
       })
       and form.witnesses is some(witnesses)
       and witnesses.size >= 1
-      and every name in witnesses { not name.is_blank() })
+      and every name in witnesses { not is_blank_text(name) })
 }
 
 pub type Shift = day | night
@@ -220,9 +222,9 @@ pub proof fn entries_are_checked(form: Entries) {
       and (if form.hours is some(hours) { 1 <= hours <= 12 })
       and form.is_briefed == true
       and form.leader is some(leader)
-      and not leader.is_blank()
-      and not form.signers.0.is_blank()
-      and not form.signers.1.is_blank())
+      and not is_blank_text(leader)
+      and not is_blank_text(form.signers.0)
+      and not is_blank_text(form.signers.1))
 }
 
 pub data Entrance { probe: Probe?, levels: List<Int>, has_radio: Bool }
