@@ -1,7 +1,7 @@
 # Notes
 
 ## Open questions
-None.
+1. **May a required list or optional default to a blank section that asks for nothing?** With `rows: List<Remarks> = [Remarks {}]`, where every field of Remarks is optional, the default is blank and yet meets the list's rule with nothing entered. Blank defaults are allowed, but no default may answer a required field. We keep the second rule, so this stops the build.
 
 ## Rules that always hold
 1. A permit never moves while a rule on its current stage's form is unmet, if that rule applies to my request. Work never starts or resumes unless every rule on the form is met, including those for starting work.
@@ -20,6 +20,8 @@ None.
 - A refusal lists a transition that isn't allowed first, then the current form's faults in the order of its fields, and then the closure form's.
 - A field's path starts with its stage, and counts a list's items from 0, as in `isolated.points[0].lock`. A tuple's parts are counted too, as in `issued.signers.1`.
 - Isolation counts as recorded once the isolated stage's form has been accepted for activating. One that was only handed in to suspend doesn't count.
+- A required number's default counts as an answer even if it's out of bounds, so `Int? = -1` stops the build too.
+- An optional section that defaults to a blank one, as in `GasTest? = GasTest {}`, has to be filled in or set to none.
 - A request to activate is checked against the rules for starting work even where activating isn't allowed.
 
 The owner has settled these:
