@@ -172,8 +172,7 @@ every record of Form is Form {
       invariant lists_parts(found, self, rule, field, names)
 
       path = path_of(field, part.name, part.index)
-      part_rule = rule.for_part(part.note)
-      faults = if part_rule.applies() { self[part].faults(part_rule, path) } else { List<Fault>() }
+      faults = faults_that_apply(self[part], rule.for_part(part.note), path)
 
       // These are just the faults of this part.
       prove every fault: Fault {
@@ -230,6 +229,20 @@ every record of Form is Form {
   spec fn has_fault(self, rule: Rule, field: [u8], fault: Fault) -> Bool {
     any index in 0..Self.facts.size { part_has_fault(self, rule, index, field, fault) }
   }
+}
+
+// This is apart from the loop over a form's parts, since a branch for each slows a long form's
+// proof.
+fn faults_that_apply(value: any Form, rule: Rule, field: Str) -> List<Fault> {
+  claim result.is_empty() == (not rule.applies() or value.meets(rule))
+  claim every fault: Fault {
+    result.has(fault) == (rule.applies() and value.has_fault(rule, field, fault))
+  }
+
+  claim has_no_repeats(result)
+  claim every fault in result { is_within(fault.field, field) }
+
+  if rule.applies() { value.faults(rule, field) } else { [] }
 }
 
 // Whether `fault` describes a rule that's broken by the form's part at `index`.
