@@ -1,7 +1,7 @@
 # Notes
 
 ## Open questions
-1. **May a required list or optional default to a blank section that asks for nothing?** With `rows: List<Remarks> = [Remarks {}]`, where every field of Remarks is optional, the default is blank and yet meets the list's rule with nothing entered. Blank defaults are allowed, but no default may answer a required field. We keep the second rule, so this stops the build.
+1. **Should a suspension with a mistyped time be correctable?** A suspension records any time, and no later request to resume may be earlier. So one that's dated at or past the end of the permit's life, say 107000 for 1070, means that work can never resume, and the permit has to be closed and a new one issued. We keep it so, since that's the safe side.
 
 ## Rules that always hold
 1. A permit never moves while a rule on its current stage's form is unmet, if that rule applies to my request. Work never starts or resumes unless every rule on the form is met, including those for starting work.
@@ -9,20 +9,26 @@
 3. An active permit has on record an isolation that met all of its rules.
 4. A suspended permit resumes only to the stage that it was suspended from.
 5. A closed permit never changes again.
-6. With the standard forms, no gas reading or isolation point keeps me from suspending or closing a permit.
-7. A history that I've saved gives me the same permit back, unless a rule has been tightened since.
+6. With the standard forms, timed or not, no gas reading, isolation point or time keeps me from suspending or closing a permit.
+7. A history that I've saved gives me the same permit back, however much later I restore it, unless a rule has been tightened since.
 8. No form's default ever answers a required field.
+9. A timed permit only allows work during a shift that's within the site's limits, and that began on readings fresh enough for their rules.
 
 ## Other rules
 - A form is handed in with each attempt, so a permit that returns to a stage needs that stage's form again.
 - A form for the wrong stage is refused as that, and its fields aren't checked.
 - A closed permit's refusal says only that it's closed.
-- A refusal lists a transition that isn't allowed first, then the current form's faults in the order of its fields, and then the closure form's.
+- A refusal lists a transition that isn't allowed first, then what's wrong with its time and shift, then the current form's faults in the order of its fields, and then the closure form's.
 - A field's path starts with its stage, and counts a list's items from 0, as in `isolated.points[0].lock`. A tuple's parts are counted too, as in `issued.signers.1`.
 - Isolation counts as recorded once the isolated stage's form has been accepted for activating. One that was only handed in to suspend doesn't count.
 - A required number's default counts as an answer even if it's out of bounds, so `Int? = -1` stops the build too.
 - An optional section that defaults to a blank one, as in `GasTest? = GasTest {}`, has to be filled in or set to none.
-- A request to activate is checked against the rules for starting work even where activating isn't allowed.
+- A request to activate is checked against the rules for starting work, and those for its shift, even where activating isn't allowed. A permit with no steps yet has no time at which it runs out.
+- A request that gives no time to a timed permit is refused with "the time is missing", even one to suspend or close. The rules that don't need its time are still listed.
+- A shift's end on a request that doesn't start work is ignored, and doesn't go on record. The same goes for any time or end that's given to an untimed permit.
+- Asking an untimed permit whether work may go on stops the build.
+- A permit's life runs from its first step even if that's a suspension.
+- The build checks an optional time's default against its bounds, but can't check its age.
 
 The owner has settled these:
 - A site can declare its own forms, and the package comes with a standard set. Its gas limits are our choice, so each site has to check them against its own.
@@ -30,3 +36,4 @@ The owner has settled these:
 - Any open permit can be closed, even a suspended one, and an issued, isolated or active one can be suspended.
 - Resuming work doesn't need the isolation confirmed again. The standard suspension form asks for a new gas test, but not whether the locks are still on.
 - It's for the site to keep a closed permit from being replaced by an earlier state. A copy from before the closure, or a history without its last step, gives an open permit, and the package can't tell.
+- A required list or optional can't default to a blank section that asks for nothing, as in `rows: List<Remarks> = [Remarks {}]`. That stops the build.
