@@ -12,6 +12,7 @@ must only panic explicitly
 import json { Json }
 import type_parts { Refused }
 import ./forms { Fault, Form, find_faults, form_rule, has_no_repeats, required }
+import ./timing { Purpose, TimeFault, TimeLimits, Timeline }
 
 pub type Stage = issued | isolated | active | suspended | closed
 
@@ -23,10 +24,25 @@ pub trait StageForms {
   type Suspended: Form + Owned + Copy
   type Closed: Form + Owned + Copy
 
+  // A site that declares these is timed, so each request to one of its permits has to give a time.
+  const time_limits: TimeLimits? = none
+
   // The build works this out for each site, and stops if it fails.
   internal const has_usable_forms: Bool = check_no_starting_rule<Self.Issued>(:issued)
     and check_no_starting_rule<Self.Active>(:active)
     and check_no_starting_rule<Self.Closed>(:closed)
+    and check_time_limits(Self.time_limits)
+}
+
+fn check_time_limits(declared: TimeLimits?) -> Bool {
+  limits = declared else return true
+  for (name, minutes) in [("longest_shift", limits.longest_shift), ("life", limits.life)] {
+    if minutes < 1 {
+      fail Refused { message: "`{name}` is {minutes}, but must be at least 1." }
+    }
+  }
+
+  true
 }
 
 // Refuses a rule for starting work on a form that never starts any, where it would be ignored.
@@ -49,15 +65,25 @@ pub type StageForm<Site: StageForms> =
 // `close` carries the closed stage's form, which couldn't be added once the permit was closed.
 pub type Transition<Site: StageForms> = isolate | activate | suspend | resume | close(Site.Closed)
 
-// A transition that happened, and the form that was accepted for it.
-pub data Step<Site: StageForms> { transition: Transition<Site>, form: StageForm<Site> }
+// A transition that happened, and the form that was accepted for it. Only a timed permit's steps
+// have a time.
+pub data Step<Site: StageForms> {
+  transition: Transition<Site>,
+  form: StageForm<Site>,
+  at: Int? = none,
+}
 
 // A permit is stored as its history. `Permit` has no line, so one that's read back has to go
 // through `attempt` again. The compiler refuses this line if its parameter is named `Site`.
 Step<S: StageForms of Json> is Json
 
 // `not_allowed` and `wrong_form` hold the stage that the permit is at.
-pub type Unmet = already_closed | not_allowed(Stage) | wrong_form(Stage) | field(Fault)
+pub type Unmet =
+  | already_closed
+  | not_allowed(Stage)
+  | wrong_form(Stage)
+  | field(Fault)
+  | time(TimeFault)
 
 pub data Refusal { unmet: List<Unmet> }
 
@@ -65,6 +91,8 @@ pub type Permit<Site: StageForms> {
   pub readonly stage: Stage,
   pub readonly suspended_from: Stage?,
   pub readonly history: List<Step<Site>>,
+  // A private field here would keep sites from comparing permits.
+  pub readonly timeline: Timeline,
 }
   // Every form on record met its rules, and one that started work met those for starting work too.
   claim every index, step in @history {
@@ -75,6 +103,10 @@ pub type Permit<Site: StageForms> {
   // earlier ones had left it.
   claim @stage == stage_after(@history, @history.size)
   claim every index, step in @history { step.is_valid_at(stage_after(@history, index)) }
+
+  // The same goes for its times.
+  claim @timeline == timeline_after(@history, @history.size)
+  claim every index, step in @history { step.is_on_time(timeline_after(@history, index)) }
 
   // Work never starts, or stands ready to resume, without an isolation that met all of its rules.
   claim if @stage is :active or @suspended_from is some(:active) {
@@ -99,17 +131,25 @@ pub fn Permit.issue() -> Permit<Site> {
   claim result.stage is :issued and result.history.is_empty()
 
   _ = Site.has_usable_forms  // For a generic site, the build only works it out if it's named.
-  Permit { stage: :issued, suspended_from: none, history: [] }
+  Permit { stage: :issued, suspended_from: none, history: [], timeline: Timeline {} }
 }
 
 // Hands in the current stage's form and moves the permit, or else refuses and changes nothing.
-pub fn Permit.attempt(edit self, take transition: Transition<Site>, take form: StageForm<Site>)
-    fails Refusal {
-  claim succeeds == (old self).may_take(old transition, old form)
+// A timed permit needs the request's time as `at`, and an untimed one ignores it.
+pub fn Permit.attempt(
+  edit self,
+  take transition: Transition<Site>,
+  take form: StageForm<Site>,
+  at: Int? = none,
+) fails Refusal {
+  claim succeeds == (old self).may_take_at(old transition, old form, at)
   claim if fails { identical(self, old self) }
-  claim if fails Refusal { unmet } { unmet == (old self).unmet_rules(old transition, old form) }
+  claim if fails Refusal { unmet } {
+    unmet == (old self).unmet_rules(old transition, old form, at)
+  }
+
   claim if succeeds {
-    identical(@history, old @history + [Step { transition: old transition, form: old form }])
+    identical(@history, old @history + [(old self).step_for(old transition, old form, at)])
   }
 
   claim if succeeds {
@@ -131,13 +171,19 @@ pub fn Permit.attempt(edit self, take transition: Transition<Site>, take form: S
   }
 
   // This doesn't say `else never`, or every site's release would have to prove that for its forms.
-  unmet = @unmet_rules(transition, form)
+  unmet = @unmet_rules(transition, form, at)
   next = @next_stage(transition) else fail Refusal { unmet }
   if not unmet.is_empty() { fail Refusal { unmet } }
 
+  var step = Step { transition, form }
+  if Site.time_limits is not none and at is some(now) {
+    step.at = now
+    @timeline = @timeline.after_step(now)
+  }
+
   @suspended_from = if next is :suspended { @stage } else { none }
   @stage = next
-  @history.push(Step { transition, form })
+  @history.push(step)
 }
 
 // Lists what `attempt` would refuse, without moving the permit.
@@ -145,15 +191,20 @@ pub fn Permit.unmet_rules(
   self,
   transition: Transition<Site>,
   form: StageForm<Site>,
+  at: Int? = none,
 ) -> List<Unmet> {
-  claim result.is_empty() == @may_take(transition, form)
-  claim every rule: Unmet { result.has(rule) == @is_unmet(transition, form, rule) }
+  claim result.is_empty() == @may_take_at(transition, form, at)
+  claim every rule: Unmet { result.has(rule) == @is_unmet_at(transition, form, at, rule) }
   claim has_no_repeats(result)
 
   if @stage is :closed { return [:already_closed] }
 
   var unmet = List<Unmet>()
   if @next_stage(transition) is none { unmet.push(:not_allowed(@stage)) }
+  if Site.time_limits is not none {
+    unmet.append(@timeline.faults(@purpose(transition), at).map(fault => Unmet.time(fault)))
+  }
+
   if form.stage() == @stage {
     unmet.append(as_unmet(form.faults(@would_start_work(transition))))
   } else {
@@ -189,6 +240,10 @@ fn Permit.would_start_work(self, transition: Transition<Site>) -> Bool {
   transition is :activate or (transition is :resume and @suspended_from is some(:active))
 }
 
+fn Permit.purpose(self, transition: Transition<Site>) -> Purpose {
+  if transition is :suspend | :close(_) { :stop } else { :other }
+}
+
 pub fn StageForm.stage(self) -> Stage {
   match self {
     :issued(_) => :issued
@@ -216,6 +271,7 @@ Unmet is Shown {
       :not_allowed(stage) => "that transition isn't allowed while the permit is {stage}"
       :wrong_form(stage) => "the form isn't the one for the {stage} stage"
       :field(fault) => "{fault}"
+      :time(fault) => "{fault}"
     }
   }
 }
@@ -226,17 +282,38 @@ Refusal is Shown {
 
 // The claims above are written in terms of these definitions, which are never compiled.
 
+// For a request that gives no time, as an untimed site's don't.
 pub spec fn Permit.may_take(self, transition: Transition<Site>, form: StageForm<Site>) -> Bool {
-  is_allowed(transition, @stage)
-    and is_form_for(form, @stage)
-    and form.meets_rules(@is_start_request(transition))
-    and if transition is :close(closure) { closure.meets(required) }
+  @may_take_at(transition, form, none)
 }
 
 pub spec fn Permit.is_unmet(
   self,
   transition: Transition<Site>,
   form: StageForm<Site>,
+  rule: Unmet,
+) -> Bool {
+  @is_unmet_at(transition, form, none, rule)
+}
+
+pub spec fn Permit.may_take_at(
+  self,
+  transition: Transition<Site>,
+  form: StageForm<Site>,
+  at: Int?,
+) -> Bool {
+  is_allowed(transition, @stage)
+    and (if Site.time_limits is not none { @timeline.allows(purpose_of(transition), at) })
+    and is_form_for(form, @stage)
+    and form.meets_rules(@is_start_request(transition))
+    and if transition is :close(closure) { closure.meets(required) }
+}
+
+pub spec fn Permit.is_unmet_at(
+  self,
+  transition: Transition<Site>,
+  form: StageForm<Site>,
+  at: Int?,
   rule: Unmet,
 ) -> Bool {
   if @stage is :closed { return rule is :already_closed }
@@ -248,6 +325,8 @@ pub spec fn Permit.is_unmet(
     :field(fault) => (is_form_for(form, @stage)
         and form.has_fault(fault, @is_start_request(transition)))
       or (transition is :close(closure) and closure.has_fault(required, "closed", fault))
+    :time(fault) =>
+      Site.time_limits is not none and @timeline.has_fault(purpose_of(transition), at, fault)
   }
 }
 
@@ -257,6 +336,31 @@ pub spec fn Permit.is_start_request(self, transition: Transition<Site>) -> Bool 
     :resume => @suspended_from is some(:active)
     :isolate | :suspend | :close(_) => false
   }
+}
+
+pub spec fn purpose_of<Site: StageForms>(transition: Transition<Site>) -> Purpose {
+  match transition {
+    :suspend | :close(_) => :stop
+    :isolate | :activate | :resume => :other
+  }
+}
+
+// What goes on record for a request that's accepted.
+pub spec fn Permit.step_for(
+  self,
+  transition: Transition<Site>,
+  form: StageForm<Site>,
+  at: Int?,
+) -> Step<Site> {
+  if Site.time_limits is none { return Step { transition, form } }
+
+  Step { transition, form, at }
+}
+
+pub spec fn Step.is_on_time(self, before: Timeline) -> Bool {
+  if Site.time_limits is none { return @at is none }
+
+  before.allows(purpose_of(@transition), @at)
 }
 
 pub spec fn Step.is_valid_at(self, stage: Stage) -> Bool {
@@ -275,6 +379,13 @@ pub spec fn stage_after<Site: StageForms>(history: [Step<Site>], count: Int) -> 
     :resume => stage_after(history, count - 2)
     :close(_) => :closed
   }
+}
+
+// The timeline of a history's first `count` steps.
+pub spec fn timeline_after<Site: StageForms>(history: [Step<Site>], count: Int) -> Timeline {
+  step = history.get(count - 1) else return Timeline {}
+  before = timeline_after(history, count - 1)
+  if step.at is some(at) { before.after_step(at) } else { before }
 }
 
 pub spec fn is_allowed<Site: StageForms>(transition: Transition<Site>, stage: Stage) -> Bool {

@@ -178,6 +178,16 @@ test "a saved history keeps its format, and gives the same permit back" {
   expect restore(saved_history) == permit
 }
 
+test "an untimed permit ignores a time, and saves the same history" {
+  var permit = Permit<Standard>.issue()
+  for index, step in json.decode<List<Step<Standard>>>(saved_history) {
+    permit.attempt(step.transition, step.form, at: -index)
+  }
+
+  expect json.encode(permit.history) == saved_history
+  expect json.encode(restore(saved_history).history) == saved_history
+}
+
 test "a saved history that breaks a rule isn't restored" {
   (from, to) = each(
     (`"flammable":0,`, `"flammable":51,`),

@@ -11,9 +11,10 @@ cp "$package/package.stet" .
 stet add "$package" plant/permit > log 2>&1 || { cat log; exit 1; }
 
 stage=Issued
+limits=
 
 # Builds a program that has the declarations $2, and hands in a $1 as the form of $stage. $3 is an
-# extra line for its main.
+# extra line for its main, and $limits is one for its site.
 build() {
   case $stage in
     Closed) request=":close($1 {}), :issued(standard.IssueForm {})" ;;
@@ -24,6 +25,7 @@ build() {
 import plant/permit { Permit, StageForms }
 import plant/permit/forms { Form, optional, required }
 import plant/permit/standard
+import plant/permit/timing
 
 $2
 
@@ -35,6 +37,7 @@ $(form_at Isolated IsolationForm "$1")
 $(form_at Active WorkForm "$1")
 $(form_at Suspended SuspensionForm "$1")
 $(form_at Closed ClosureForm "$1")
+  $limits
 }
 
 fn main() {
@@ -334,8 +337,23 @@ $(sheet 'Signature = Signature { name: "" }' required)"
 refuses "$unanswered" Sheet "$signature
 $(sheet 'Signature = Signature { name: "Ana" }' required)"
 
+# Makes the site a timed one, with shifts of $1 and a life of $2.
+timed() { limits="time_limits = timing.TimeLimits { longest_shift: $1, life: $2 }"; }
+
+timed 1 1
+accepts standard.IssueForm ''
+for minutes in 0 -1; do
+  timed $minutes 90
+  refuses "\`longest_shift\` is $minutes, but must be at least 1." standard.IssueForm ''
+  timed 60 $minutes
+  refuses "\`life\` is $minutes, but must be at least 1." standard.IssueForm ''
+done
+
+limits=
+
 # Only `attempt` can change a permit.
 refuses 'readonly' standard.IssueForm '' 'permit.stage = :active'
 refuses 'readonly' standard.IssueForm '' 'permit.suspended_from = :active'
 refuses 'readonly' standard.IssueForm '' 'permit.history.clear()'
+refuses 'readonly' standard.IssueForm '' 'permit.timeline.latest = none'
 refuses 'private-field' standard.IssueForm '' 'permit = Permit<Site> { ..permit, stage: :active }'
