@@ -66,11 +66,12 @@ pub type StageForm<Site: StageForms> =
 pub type Transition<Site: StageForms> = isolate | activate | suspend | resume | close(Site.Closed)
 
 // A transition that happened, and the form that was accepted for it. Only a timed permit's steps
-// have a time.
+// have a time, and `until` is the end of the shift, if the step began one.
 pub data Step<Site: StageForms> {
   transition: Transition<Site>,
   form: StageForm<Site>,
   at: Int? = none,
+  until: Int? = none,
 }
 
 // A permit is stored as its history. `Permit` has no line, so one that's read back has to go
@@ -106,7 +107,9 @@ pub type Permit<Site: StageForms> {
 
   // The same goes for its times.
   claim @timeline == timeline_after(@history, @history.size)
-  claim every index, step in @history { step.is_on_time(timeline_after(@history, index)) }
+  claim every index, step in @history {
+    step.is_on_time(timeline_after(@history, index), stage_after(@history, index + 1))
+  }
 
   // Work never starts, or stands ready to resume, without an isolation that met all of its rules.
   claim if @stage is :active or @suspended_from is some(:active) {
@@ -135,21 +138,23 @@ pub fn Permit.issue() -> Permit<Site> {
 }
 
 // Hands in the current stage's form and moves the permit, or else refuses and changes nothing.
-// A timed permit needs the request's time as `at`, and an untimed one ignores it.
+// A timed permit needs the request's time as `at`, and to start work, the minute that the shift
+// ends as `until`. An untimed one ignores both.
 pub fn Permit.attempt(
   edit self,
   take transition: Transition<Site>,
   take form: StageForm<Site>,
   at: Int? = none,
+  until: Int? = none,
 ) fails Refusal {
-  claim succeeds == (old self).may_take_at(old transition, old form, at)
+  claim succeeds == (old self).may_take_at(old transition, old form, at, until)
   claim if fails { identical(self, old self) }
   claim if fails Refusal { unmet } {
-    unmet == (old self).unmet_rules(old transition, old form, at)
+    unmet == (old self).unmet_rules(old transition, old form, at, until)
   }
 
   claim if succeeds {
-    identical(@history, old @history + [(old self).step_for(old transition, old form, at)])
+    identical(@history, old @history + [(old self).step_for(old transition, old form, at, until)])
   }
 
   claim if succeeds {
@@ -171,13 +176,14 @@ pub fn Permit.attempt(
   }
 
   // This doesn't say `else never`, or every site's release would have to prove that for its forms.
-  unmet = @unmet_rules(transition, form, at)
+  unmet = @unmet_rules(transition, form, at, until)
   next = @next_stage(transition) else fail Refusal { unmet }
   if not unmet.is_empty() { fail Refusal { unmet } }
 
   var step = Step { transition, form }
   if Site.time_limits is not none and at is some(now) {
     step.at = now
+    if next is :active { step.until = until }
     @timeline = @timeline.after_step(now)
   }
 
@@ -192,17 +198,22 @@ pub fn Permit.unmet_rules(
   transition: Transition<Site>,
   form: StageForm<Site>,
   at: Int? = none,
+  until: Int? = none,
 ) -> List<Unmet> {
-  claim result.is_empty() == @may_take_at(transition, form, at)
-  claim every rule: Unmet { result.has(rule) == @is_unmet_at(transition, form, at, rule) }
+  claim result.is_empty() == @may_take_at(transition, form, at, until)
+  claim every rule: Unmet {
+    result.has(rule) == @is_unmet_at(transition, form, at, until, rule)
+  }
+
   claim has_no_repeats(result)
 
   if @stage is :closed { return [:already_closed] }
 
   var unmet = List<Unmet>()
   if @next_stage(transition) is none { unmet.push(:not_allowed(@stage)) }
-  if Site.time_limits is not none {
-    unmet.append(@timeline.faults(@purpose(transition), at).map(fault => Unmet.time(fault)))
+  if Site.time_limits is some(limits) {
+    time_faults = @timeline.faults(limits, @purpose(transition), at, until)
+    unmet.append(time_faults.map(fault => Unmet.time(fault)))
   }
 
   if form.stage() == @stage {
@@ -241,6 +252,7 @@ fn Permit.would_start_work(self, transition: Transition<Site>) -> Bool {
 }
 
 fn Permit.purpose(self, transition: Transition<Site>) -> Purpose {
+  if @would_start_work(transition) { return :start_work }
   if transition is :suspend | :close(_) { :stop } else { :other }
 }
 
@@ -284,7 +296,7 @@ Refusal is Shown {
 
 // For a request that gives no time, as an untimed site's don't.
 pub spec fn Permit.may_take(self, transition: Transition<Site>, form: StageForm<Site>) -> Bool {
-  @may_take_at(transition, form, none)
+  @may_take_at(transition, form, none, none)
 }
 
 pub spec fn Permit.is_unmet(
@@ -293,7 +305,7 @@ pub spec fn Permit.is_unmet(
   form: StageForm<Site>,
   rule: Unmet,
 ) -> Bool {
-  @is_unmet_at(transition, form, none, rule)
+  @is_unmet_at(transition, form, none, none, rule)
 }
 
 pub spec fn Permit.may_take_at(
@@ -301,9 +313,12 @@ pub spec fn Permit.may_take_at(
   transition: Transition<Site>,
   form: StageForm<Site>,
   at: Int?,
+  until: Int?,
 ) -> Bool {
   is_allowed(transition, @stage)
-    and (if Site.time_limits is not none { @timeline.allows(purpose_of(transition), at) })
+    and (if Site.time_limits is some(limits) {
+      @timeline.allows(limits, purpose_of(transition, @is_start_request(transition)), at, until)
+    })
     and is_form_for(form, @stage)
     and form.meets_rules(@is_start_request(transition))
     and if transition is :close(closure) { closure.meets(required) }
@@ -314,19 +329,20 @@ pub spec fn Permit.is_unmet_at(
   transition: Transition<Site>,
   form: StageForm<Site>,
   at: Int?,
+  until: Int?,
   rule: Unmet,
 ) -> Bool {
   if @stage is :closed { return rule is :already_closed }
 
+  starts_work = @is_start_request(transition)
   match rule {
     :already_closed => false
     :not_allowed(stage) => stage == @stage and not is_allowed(transition, stage)
     :wrong_form(stage) => stage == @stage and not is_form_for(form, stage)
-    :field(fault) => (is_form_for(form, @stage)
-        and form.has_fault(fault, @is_start_request(transition)))
+    :field(fault) => (is_form_for(form, @stage) and form.has_fault(fault, starts_work))
       or (transition is :close(closure) and closure.has_fault(required, "closed", fault))
-    :time(fault) =>
-      Site.time_limits is not none and @timeline.has_fault(purpose_of(transition), at, fault)
+    :time(fault) => Site.time_limits is some(limits)
+      and @timeline.has_fault(limits, purpose_of(transition, starts_work), at, until, fault)
   }
 }
 
@@ -338,10 +354,13 @@ pub spec fn Permit.is_start_request(self, transition: Transition<Site>) -> Bool 
   }
 }
 
-pub spec fn purpose_of<Site: StageForms>(transition: Transition<Site>) -> Purpose {
+pub spec fn purpose_of<Site: StageForms>(
+  transition: Transition<Site>,
+  starts_work: Bool,
+) -> Purpose {
   match transition {
     :suspend | :close(_) => :stop
-    :isolate | :activate | :resume => :other
+    :isolate | :activate | :resume => if starts_work { :start_work } else { :other }
   }
 }
 
@@ -351,16 +370,18 @@ pub spec fn Permit.step_for(
   transition: Transition<Site>,
   form: StageForm<Site>,
   at: Int?,
+  until: Int?,
 ) -> Step<Site> {
   if Site.time_limits is none { return Step { transition, form } }
 
-  Step { transition, form, at }
+  Step { transition, form, at, until: if @is_start_request(transition) { until } else { none } }
 }
 
-pub spec fn Step.is_on_time(self, before: Timeline) -> Bool {
-  if Site.time_limits is none { return @at is none }
-
-  before.allows(purpose_of(@transition), @at)
+// Whether it has the times that it should, as a step that followed `before` and led to `stage`.
+pub spec fn Step.is_on_time(self, before: Timeline, stage: Stage) -> Bool {
+  limits = Site.time_limits else return @at is none and @until is none
+  before.allows(limits, purpose_of(@transition, starts_work: stage is :active), @at, @until)
+    and (stage is :active or @until is none)
 }
 
 pub spec fn Step.is_valid_at(self, stage: Stage) -> Bool {

@@ -178,10 +178,10 @@ test "a saved history keeps its format, and gives the same permit back" {
   expect restore(saved_history) == permit
 }
 
-test "an untimed permit ignores a time, and saves the same history" {
+test "an untimed permit ignores a time and a shift's end, and saves the same history" {
   var permit = Permit<Standard>.issue()
   for index, step in json.decode<List<Step<Standard>>>(saved_history) {
-    permit.attempt(step.transition, step.form, at: -index)
+    permit.attempt(step.transition, step.form, at: -index, until: 0)
   }
 
   expect json.encode(permit.history) == saved_history

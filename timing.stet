@@ -1,4 +1,4 @@
-// The rules about when a timed permit's steps may happen.
+// The rules about when a timed permit's steps may happen, and how long its shifts may be.
 //
 // A time is a whole number of minutes on the site's own clock, and comes from the caller.
 
@@ -14,32 +14,48 @@ pub data TimeLimits { longest_shift: Int, life: Int }
 
 // What the rules need to know of the steps on record, so that no request has to search them.
 pub data Timeline {
+  // The first step's time, which the permit's life is counted from.
+  first: Int? = none,
   // The greatest time of any step. That needn't be the last step's, as a suspension can have any.
   latest: Int? = none,
 }
 
 internal fn Timeline.after_step(self, at: Int) -> Timeline {
-  Timeline { latest: max(@latest else at, at) }
+  Timeline { first: @first else at, latest: max(@latest else at, at) }
 }
 
 // What a request is for, as far as these rules go. To stop is to suspend or close.
-pub type Purpose = stop | other
+pub type Purpose = start_work | stop | other
 
-pub type TimeFault = no_time | out_of_order
+// `too_long` holds the site's longest shift.
+pub type TimeFault = no_time | out_of_order | no_end | too_short | too_long(Int) | past_life
 
 TimeFault is Shown {
   fn text(self) -> Text {
     match self {
       :no_time => "the time is missing"
       :out_of_order => "the time is earlier than a step on record"
+      :no_end => "the shift's end is missing"
+      :too_short => "the shift must end after it starts"
+      :too_long(longest) => "the shift is longer than {longest} minutes"
+      :past_life => "the shift ends after the permit runs out"
     }
   }
 }
 
-// Lists what's wrong with the time of a request that follows these steps.
-internal fn Timeline.faults(self, purpose: Purpose, at: Int?) -> List<TimeFault> {
-  claim result.is_empty() == @allows(purpose, at)
-  claim every fault: TimeFault { result.has(fault) == @has_fault(purpose, at, fault) }
+// Lists what's wrong with the time and shift of a request that follows these steps.
+internal fn Timeline.faults(
+  self,
+  limits: TimeLimits,
+  purpose: Purpose,
+  at: Int?,
+  until: Int?,
+) -> List<TimeFault> {
+  claim result.is_empty() == @allows(limits, purpose, at, until)
+  claim every fault: TimeFault {
+    result.has(fault) == @has_fault(limits, purpose, at, until, fault)
+  }
+
   claim has_no_repeats(result)
 
   var found = List<TimeFault>()
@@ -48,19 +64,64 @@ internal fn Timeline.faults(self, purpose: Purpose, at: Int?) -> List<TimeFault>
     found.push(:out_of_order)
   }
 
+  if purpose is not :start_work { return found }
+
+  end = until else {
+    found.push(:no_end)
+    return found
+  }
+
+  // Two times can be further apart than an Int holds.
+  if at is some(start) {
+    if end <= start { found.push(:too_short) }
+    if i128(end) - start > limits.longest_shift { found.push(:too_long(limits.longest_shift)) }
+  }
+
+  if @first is some(first) and i128(end) - first > limits.life { found.push(:past_life) }
   found
 }
 
 // The claims are written in terms of these definitions, which are never compiled.
 
-pub spec fn Timeline.allows(self, purpose: Purpose, at: Int?) -> Bool {
+pub spec fn Timeline.allows(
+  self,
+  limits: TimeLimits,
+  purpose: Purpose,
+  at: Int?,
+  until: Int?,
+) -> Bool {
   now = at else return false
-  purpose is :stop or now >= (@latest else now)
+  is_in_order = now >= (@latest else now)
+  match purpose {
+    :stop => true
+    :other => is_in_order
+    :start_work => is_in_order
+      and until is some(end)
+      and now < end <= now + limits.longest_shift
+      and if @first is some(first) { end <= first + limits.life }
+  }
 }
 
-pub spec fn Timeline.has_fault(self, purpose: Purpose, at: Int?, fault: TimeFault) -> Bool {
+pub spec fn Timeline.has_fault(
+  self,
+  limits: TimeLimits,
+  purpose: Purpose,
+  at: Int?,
+  until: Int?,
+  fault: TimeFault,
+) -> Bool {
+  starts_work = purpose is :start_work
   match fault {
     :no_time => at is none
     :out_of_order => purpose is not :stop and at is some(now) and now < (@latest else now)
+    :no_end => starts_work and until is none
+    :too_short => starts_work and at is some(start) and until is some(end) and end <= start
+    :too_long(longest) => starts_work
+      and longest == limits.longest_shift
+      and at is some(start)
+      and until is some(end)
+      and end > start + longest
+    :past_life =>
+      starts_work and @first is some(first) and until is some(end) and end > first + limits.life
   }
 }

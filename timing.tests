@@ -26,9 +26,14 @@ fn form_for(stage: Stage, sheet: Sheet) -> StageForm<Yard> {
 }
 
 // Returns why the permit refused, or else the stage that it moved to.
-fn outcome(edit permit: Permit<Yard>, transition: Transition<Yard>, at: Int?) -> Text {
+fn outcome(
+  edit permit: Permit<Yard>,
+  transition: Transition<Yard>,
+  at: Int?,
+  until: Int? = none,
+) -> Text {
   form = form_for(permit.stage, Sheet {})
-  permit.attempt(transition, form, at) catch refusal { return "{refusal}" }
+  permit.attempt(transition, form, at, until) catch refusal { return "{refusal}" }
   "{permit.stage}"
 }
 
@@ -47,4 +52,62 @@ test "only suspending and closing can be earlier than a step on record" {
   expect outcome(edit permit, :close(Sheet {}), 0) == "closed"
   expect permit.history.map(step => step.at) == [10, -5, 10, 0]
   expect outcome(edit permit, :isolate, none) == "the permit is closed"
+}
+
+fn isolated_at(at: Int) -> Permit<Yard> {
+  var permit = Permit<Yard>.issue()
+  permit.attempt(:isolate, :issued(Sheet {}), at)
+  permit
+}
+
+const too_long = "the shift is longer than 60 minutes"
+const past_life = "the shift ends after the permit runs out"
+
+test "a shift has to be within the site's limits, whether work is starting or resuming" {
+  (at, until, expected): (Int?, Int?, Text) = each(
+    (10, 11, "active"),
+    (10, 70, "active"),
+    (40, 100, "active"),
+    (10, none, "the shift's end is missing"),
+    (10, 10, "the shift must end after it starts"),
+    (10, 71, too_long),
+    (41, 101, past_life),
+    (9, 101, "the time is earlier than a step on record; {too_long}; {past_life}"),
+    (102, 101, "the shift must end after it starts; {past_life}"),
+    (none, none, "the time is missing; the shift's end is missing"),
+    (none, 101, "the time is missing; {past_life}"),
+  )
+
+  var permit = isolated_at(10)
+  expect outcome(edit permit, :activate, at, until) == expected
+
+  permit = isolated_at(10)
+  expect outcome(edit permit, :activate, 10, 11) == "active"
+  expect outcome(edit permit, :suspend, 10) == "suspended"
+  expect outcome(edit permit, :resume, at, until) == expected
+}
+
+test "a shift's end only counts, and only goes on record, if work is starting" {
+  var permit = Permit<Yard>.issue()
+  expect outcome(edit permit, :suspend, 10, 0) == "suspended"
+  expect outcome(edit permit, :resume, 20, 500) == "issued"
+  expect outcome(edit permit, :isolate, 50, 60) == "isolated"
+
+  // The permit's life began with the suspension.
+  expect outcome(edit permit, :activate, 50, 101) == past_life
+  expect outcome(edit permit, :activate, 50, 100) == "active"
+  expect outcome(edit permit, :close(Sheet {}), 500, 0) == "closed"
+  expect permit.history.map(step => step.until) == [none, none, none, 100, none]
+}
+
+test "a request to activate has its shift checked even where it isn't allowed" {
+  var permit = Permit<Yard>.issue()
+  expect outcome(edit permit, :activate, 0, 100)
+    == "that transition isn't allowed while the permit is issued; {too_long}"
+}
+
+test "a shift can be too long for an Int to hold" {
+  var permit = isolated_at(Int.min_value())
+  expect outcome(edit permit, :activate, Int.min_value(), Int.max_value())
+    == "{too_long}; {past_life}"
 }
