@@ -232,6 +232,34 @@ pub fn Permit.unmet_rules(
   unmet
 }
 
+// Whether a timed permit is active, and `minute` is in its latest shift. The end isn't part of it.
+pub fn Permit.may_work_at(self, minute: Int) -> Bool {
+  claim result == (@stage is :active and @history.last() is some(step) and step.covers(minute))
+
+  _ = is_timed<Site>
+  end = @shift_end() else return false
+  @history.last()?.at is some(start) and start <= minute < end
+}
+
+// Stops the build if the site isn't timed, where neither yes nor no would be a safe answer.
+const is_timed<Site: StageForms>: Bool = check_is_timed(Site.time_limits)
+
+fn check_is_timed(limits: TimeLimits?) -> Bool {
+  if limits is not none { return true }
+
+  fail Refused {
+    message: "Only a timed permit has shifts. Declare the site's `time_limits`, or read `stage`.",
+  }
+}
+
+// Returns the minute that the latest shift ends, or none unless the permit is timed and active.
+pub fn Permit.shift_end(self) -> Int? {
+  claim (result is not none) == (@stage is :active and Site.time_limits is not none)
+
+  // An active permit's last step is the one that started work, and no other kind has an end.
+  @history.last()?.until
+}
+
 // Returns where a transition leads, or none if it isn't allowed at this stage.
 pub fn Permit.next_stage(self, transition: Transition<Site>) -> Stage? {
   claim (result is not none) == is_allowed(transition, @stage)
@@ -382,6 +410,10 @@ pub spec fn Step.is_on_time(self, before: Timeline, stage: Stage) -> Bool {
   limits = Site.time_limits else return @at is none and @until is none
   before.allows(limits, purpose_of(@transition, starts_work: stage is :active), @at, @until)
     and (stage is :active or @until is none)
+}
+
+pub spec fn Step.covers(self, minute: Int) -> Bool {
+  @at is some(start) and @until is some(end) and start <= minute < end
 }
 
 pub spec fn Step.is_valid_at(self, stage: Stage) -> Bool {

@@ -111,3 +111,25 @@ test "a shift can be too long for an Int to hold" {
   expect outcome(edit permit, :activate, Int.min_value(), Int.max_value())
     == "{too_long}; {past_life}"
 }
+
+fn working_minutes(permit: Permit<Yard>) -> List<Int> {
+  List.filled_by(100, minute => minute).filter(minute => permit.may_work_at(minute))
+}
+
+test "work may only go on while the permit is active, and in its latest shift" {
+  var permit = isolated_at(10)
+  expect working_minutes(permit) == [] and permit.shift_end() is none
+  expect outcome(edit permit, :activate, 20, 23) == "active"
+  expect working_minutes(permit) == [20, 21, 22] and permit.shift_end() == 23
+
+  // A shift that has ended leaves the permit active, so the next one takes a suspension.
+  expect outcome(edit permit, :resume, 30, 32)
+    == "that transition isn't allowed while the permit is active"
+  expect outcome(edit permit, :suspend, 30, 40) == "suspended"
+  expect working_minutes(permit) == [] and permit.shift_end() is none
+  expect outcome(edit permit, :resume, 30, 32) == "active"
+  expect working_minutes(permit) == [30, 31] and permit.shift_end() == 32
+
+  expect outcome(edit permit, :close(Sheet {}), 31, 40) == "closed"
+  expect working_minutes(permit) == [] and permit.shift_end() is none
+}

@@ -340,8 +340,10 @@ $(sheet 'Signature = Signature { name: "Ana" }' required)"
 # Makes the site a timed one, with shifts of $1 and a life of $2.
 timed() { limits="time_limits = timing.TimeLimits { longest_shift: $1, life: $2 }"; }
 
+may_work='Console.print("{permit.may_work_at(0)}")'
+refuses 'Only a timed permit has shifts.' standard.IssueForm '' "$may_work"
 timed 1 1
-accepts standard.IssueForm ''
+accepts standard.IssueForm '' "$may_work"
 for minutes in 0 -1; do
   timed $minutes 90
   refuses "\`longest_shift\` is $minutes, but must be at least 1." standard.IssueForm ''
