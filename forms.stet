@@ -16,15 +16,25 @@ import unicode
 
 part proofs/forms
 
-// What a form asks of one field. Both bounds are inclusive.
+// What a request holds a reading's time against. With neither, ages aren't checked.
+pub data RequestTimes {
+  now: Int? = none,
+  // If the permit has been suspended, the greatest time on record as of its latest suspension.
+  suspended_at: Int? = none,
+}
+
+// What a form asks of one field. Both bounds are inclusive, and so is `max_age`.
 pub data Rule {
   is_required: Bool,
   low: Int? = none,
   high: Int? = none,
+  max_age: Int? = none,
   is_for_starting_work: Bool = false,
   // Whether the request that's being checked would start work. A form doesn't declare this, but
   // hands it down with each field's rule, so it also passes through a `faults` that a site wrote.
   starts_work: Bool = true,
+  // These are handed down in the same way.
+  times: RequestTimes = RequestTimes {},
 }
 
 pub const required: Rule = Rule { is_required: true }
@@ -33,50 +43,68 @@ pub const optional: Rule = Rule { is_required: false }
 claim required.is_required and required.low is none and required.high is none
 claim not optional.is_required and optional.low is none and optional.high is none
 claim not required.is_for_starting_work and not optional.is_for_starting_work
+claim required.max_age is none and optional.max_age is none
 
 // Each of these sets just what it names, and leaves the rest of the rule alone.
 
 pub fn Rule.at_least(self, low: Int) -> Rule {
   claim result.is_required == @is_required and result.low == low and result.high == @high
-  claim result.is_for_starting_work == @is_for_starting_work
+  claim result.is_for_starting_work == @is_for_starting_work and result.max_age == @max_age
 
   Rule { ..self, low }
 }
 
 pub fn Rule.at_most(self, high: Int) -> Rule {
   claim result.is_required == @is_required and result.low == @low and result.high == high
-  claim result.is_for_starting_work == @is_for_starting_work
+  claim result.is_for_starting_work == @is_for_starting_work and result.max_age == @max_age
 
   Rule { ..self, high }
 }
 
 pub fn Rule.between(self, low: Int, high: Int) -> Rule {
   claim result.is_required == @is_required and result.low == low and result.high == high
-  claim result.is_for_starting_work == @is_for_starting_work
+  claim result.is_for_starting_work == @is_for_starting_work and result.max_age == @max_age
 
   Rule { ..self, low, high }
+}
+
+// The number is the time of a reading, which can be at most this many minutes before the request.
+// It also can't be in the future, or from before the permit's latest suspension.
+pub fn Rule.no_older_than(self, minutes: Int) -> Rule {
+  claim result.is_required == @is_required and result.low == @low and result.high == @high
+  claim result.is_for_starting_work == @is_for_starting_work and result.max_age == minutes
+
+  Rule { ..self, max_age: minutes }
 }
 
 // The field, and everything inside it, is only checked for a request that would start work.
 pub fn Rule.for_starting_work(self) -> Rule {
   claim result.is_required == @is_required and result.low == @low and result.high == @high
-  claim result.is_for_starting_work
+  claim result.is_for_starting_work and result.max_age == @max_age
 
   Rule { ..self, is_for_starting_work: true }
 }
 
 // The rule that a whole form is checked by.
-pub fn form_rule(starts_work: Bool) -> Rule { Rule { ..required, starts_work } }
+pub fn form_rule(starts_work: Bool, times: RequestTimes = RequestTimes {}) -> Rule {
+  Rule { ..required, starts_work, times }
+}
 
 // The rule for a field of a form that's being checked by this one. A field that declares no rule is
 // required, so that forgetting one can't let a blank through.
 fn Rule.for_part(self, declared: Rule?) -> Rule {
-  Rule { ..(declared else required), starts_work: @starts_work }
+  Rule { ..(declared else required), starts_work: @starts_work, times: @times }
 }
 
 fn Rule.applies(self) -> Bool { @starts_work or not @is_for_starting_work }
 
-pub type Problem = missing | too_low(found: Int, low: Int) | too_high(found: Int, high: Int)
+pub type Problem =
+  | missing
+  | too_low(found: Int, low: Int)
+  | too_high(found: Int, high: Int)
+  | in_future
+  | too_old(max_age: Int)
+  | not_after_suspension
 
 // A rule that a field doesn't meet. `field` is a path, such as "isolated.gas_test.oxygen".
 pub data Fault { field: Text, problem: Problem }
@@ -87,6 +115,9 @@ Fault is Shown {
       :missing => "{@field} is missing"
       :too_low(found, low) => "{@field} is {found}, but must be at least {low}"
       :too_high(found, high) => "{@field} is {found}, but must be at most {high}"
+      :in_future => "{@field} is in the future"
+      :too_old(max_age) => "{@field} is more than {max_age} minutes old"
+      :not_after_suspension => "{@field} isn't later than the suspension"
     }
   }
 }
@@ -144,17 +175,23 @@ pub trait Form reads, builds {
 }
 
 // Lists every rule that a form doesn't meet, in the order of its fields. Each path starts with
-// `name`. The rules for starting work are left out if `starts_work` is false.
-pub fn find_faults(form: any Form, name: Str, starts_work: Bool = true) -> List<Fault> {
-  claim result.is_empty() == form.meets(form_rule(starts_work))
+// `name`. The rules for starting work are left out if `starts_work` is false. Ages are left
+// unchecked without a request's `times`.
+pub fn find_faults(
+  form: any Form,
+  name: Str,
+  starts_work: Bool = true,
+  times: RequestTimes = RequestTimes {},
+) -> List<Fault> {
+  claim result.is_empty() == form.meets(form_rule(starts_work, times))
   claim every fault: Fault {
-    result.has(fault) == form.has_fault(form_rule(starts_work), name, fault)
+    result.has(fault) == form.has_fault(form_rule(starts_work, times), name, fault)
   }
 
   claim has_no_repeats(result)
   claim every fault in result { is_within(fault.field, name) }
 
-  form.faults(form_rule(starts_work), name)
+  form.faults(form_rule(starts_work, times), name)
 }
 
 every record of Form is Form {
@@ -273,8 +310,8 @@ fn has_no_part_to_miss<R: record of Form>() -> Bool {
   true
 }
 
-// Refuses a rule that would be ignored, bounds that no number could meet, and a default that would
-// pass for an answer or is out of bounds.
+// Refuses a rule that would be ignored, bounds or an age that no number could meet, and a default
+// that would pass for an answer or is out of bounds.
 fn check_rules<R: record of Form>() -> Bool {
   for part<F> in R {
     rule = part.note else required
@@ -284,6 +321,14 @@ fn check_rules<R: record of Form>() -> Bool {
 
     if rule.low is some(low) and rule.high is some(high) and low > high {
       fail Refused { message: "`{part.name}` can't be between {low} and {high}.", at: part.place }
+    }
+
+    if rule.max_age is not none and not F.takes_bounds {
+      fail Refused { message: "`{part.name}` has an age, but isn't a number.", at: part.place }
+    }
+
+    if rule.max_age is some(max_age) and max_age < 0 {
+      fail Refused { message: "`{part.name}` can't have a negative age.", at: part.place }
     }
 
     if not rule.is_required and F.is_section {
@@ -409,16 +454,38 @@ Int is Form {
       found.push(Fault { field, problem: :too_high(self, high) })
     }
 
+    max_age = rule.max_age else return found
+    if rule.times.now is some(now) {
+      if self > now { found.push(Fault { field, problem: :in_future }) }
+      if i128(now) - self > max_age { found.push(Fault { field, problem: :too_old(max_age) }) }
+    }
+
+    if rule.times.suspended_at is some(suspended_at) and self <= suspended_at {
+      found.push(Fault { field, problem: :not_after_suspension })
+    }
+
     found
   }
 
-  spec fn meets(self, rule: Rule) -> Bool { (rule.low else self) <= self <= (rule.high else self) }
+  spec fn meets(self, rule: Rule) -> Bool {
+    (rule.low else self) <= self <= (rule.high else self)
+      and if rule.max_age is some(max_age) {
+        (if rule.times.now is some(now) { now - max_age <= self <= now })
+          and if rule.times.suspended_at is some(suspended_at) { self > suspended_at }
+      }
+  }
 
   spec fn has_fault(self, rule: Rule, field: [u8], fault: Fault) -> Bool {
     fault.field == field and match fault.problem {
       :missing => false
       :too_low(found, low) => found == self and rule.low == low and self < low
       :too_high(found, high) => found == self and rule.high == high and self > high
+      :in_future => rule.max_age is not none and rule.times.now is some(now) and self > now
+      :too_old(max_age) =>
+        rule.max_age == max_age and rule.times.now is some(now) and self < now - max_age
+      :not_after_suspension => rule.max_age is not none
+        and rule.times.suspended_at is some(suspended_at)
+        and self <= suspended_at
     }
   }
 }

@@ -199,6 +199,51 @@ test "a rule for starting work can be at any depth, inside fields that are alway
     == ["form.first is missing", "form.others is missing"]
 }
 
+data Samples { taken_at: Int? = none, retaken_at: List<Int> = [], count: Int? = none }
+
+Samples is Form {
+  taken_at as required.no_older_than(30).between(0, 1000)
+  retaken_at as optional.no_older_than(0).for_starting_work()
+  count as optional
+}
+
+fn messages_at(form: any Form, now: Int, suspended_at: Int? = none) -> List<Text> {
+  find_faults(form, "form", times: RequestTimes { now, suspended_at }).map(fault => "{fault}")
+}
+
+test "a reading can be from the request's minute, or as old as its limit" {
+  expect messages_at(Samples { taken_at: each(70, 100), count: each(0, 999) }, 100, 69) == []
+  expect messages_at(Samples { taken_at: 69 }, 100) == ["form.taken_at is more than 30 minutes old"]
+  expect messages_at(Samples { taken_at: 101 }, 100) == ["form.taken_at is in the future"]
+  expect messages_at(Samples {}, 100, 90) == ["form.taken_at is missing"]
+}
+
+test "what's wrong with a reading's age comes after its bounds, and the suspension comes last" {
+  expect messages_at(Samples { taken_at: 1001 }, 100, 1001) == [
+    "form.taken_at is 1001, but must be at most 1000",
+    "form.taken_at is in the future",
+    "form.taken_at isn't later than the suspension",
+  ]
+
+  expect messages_at(Samples { taken_at: Int.min_value() }, Int.max_value(), 0) == [
+    "form.taken_at is -9223372036854775808, but must be at least 0",
+    "form.taken_at is more than 30 minutes old",
+    "form.taken_at isn't later than the suspension",
+  ]
+}
+
+test "an age applies to each item of a list, at any depth, and can be for starting work" {
+  form: (Samples?, Text) = (Samples { taken_at: 100, retaken_at: [99, 100, 101] }, "Ana")
+  expect messages_at(form, 100)
+    == ["form.0.retaken_at[0] is more than 0 minutes old", "form.0.retaken_at[2] is in the future"]
+
+  expect find_faults(form, "form", starts_work: false, times: RequestTimes { now: 100 }) == []
+}
+
+test "a form that's checked on its own has its ages left unchecked" {
+  expect messages(Samples { taken_at: 0, retaken_at: [Int.min_value(), Int.max_value()] }) == []
+}
+
 // These are generic, since otherwise their rules would stop these tests from being built.
 data Bounded<T: Owned> { entry: T }
 Bounded<T: Form> is Form { entry as required.between(5, 5) }

@@ -351,6 +351,18 @@ for minutes in 0 -1; do
   refuses "\`life\` is $minutes, but must be at least 1." standard.IssueForm ''
 done
 
+# An age goes wherever a bound could, and can't be negative.
+timed 60 90
+for field in 'Int? = none' 'List<List<Int?>>? = none'; do
+  accepts Sheet "$(sheet "$field" 'required.no_older_than(0)')"
+  refuses "\`entry\` can't have a negative age." Sheet "$(sheet "$field" 'optional.no_older_than(-1)')"
+done
+
+for field in 'Text = ""' 'List<Bool> = []' 'standard.Energy? = none' 'standard.GasTest? = none' \
+  '(Int, Int)? = none'; do
+  refuses "\`entry\` has an age, but isn't a number." Sheet "$(sheet "$field" 'required.no_older_than(5)')"
+done
+
 limits=
 
 # Only `attempt` can change a permit.
