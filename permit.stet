@@ -11,7 +11,7 @@ must only panic explicitly
 
 import json { Json }
 import type_parts { Refused }
-import ./forms { Fault, Form, find_faults, form_rule, has_no_repeats, required }
+import ./forms { Fault, Form, RequestTimes, find_faults, form_rule, has_no_repeats }
 import ./timing { Purpose, TimeFault, TimeLimits, Timeline }
 
 pub type Stage = issued | isolated | active | suspended | closed
@@ -97,13 +97,18 @@ pub type Permit<Site: StageForms> {
 }
   // Every form on record met its rules, and one that started work met those for starting work too.
   claim every index, step in @history {
-    step.form.meets_rules(starts_work: stage_after(@history, index + 1) is :active)
+    step.form.meets_rules_at(
+      starts_work: stage_after(@history, index + 1) is :active,
+      times: times_of_step(@history, index),
+    )
   }
 
   // The history accounts for the stage: each step was one that the permit could take from where the
   // earlier ones had left it.
   claim @stage == stage_after(@history, @history.size)
-  claim every index, step in @history { step.is_valid_at(stage_after(@history, index)) }
+  claim every index, step in @history {
+    step.is_valid_at(stage_after(@history, index), times_of_step(@history, index))
+  }
 
   // The same goes for its times.
   claim @timeline == timeline_after(@history, @history.size)
@@ -113,8 +118,9 @@ pub type Permit<Site: StageForms> {
 
   // Work never starts, or stands ready to resume, without an isolation that met all of its rules.
   claim if @stage is :active or @suspended_from is some(:active) {
-    any step in @history {
-      step.form is :isolated(isolation) and isolation.meets(required)
+    any index, step in @history {
+      step.form is :isolated(isolation)
+        and isolation.meets(form_rule(true, times_of_step(@history, index)))
     }
   }
 
@@ -168,7 +174,9 @@ pub fn Permit.attempt(
   }
 
   // However it's asked for, work never starts or resumes on a form that breaks any rule.
-  claim if @stage is :active and old @stage is not :active { (old form).is_complete() }
+  claim if @stage is :active and old @stage is not :active {
+    (old form).meets_rules_at(starts_work: true, times: (old self).request_times(at))
+  }
 
   // No transition gets a suspended permit to any other open stage.
   claim if old @stage is :suspended {
@@ -184,7 +192,7 @@ pub fn Permit.attempt(
   if Site.time_limits is not none and at is some(now) {
     step.at = now
     if next is :active { step.until = until }
-    @timeline = @timeline.after_step(now)
+    @timeline = @timeline.after_step(now, is_suspension: next is :suspended)
   }
 
   @suspended_from = if next is :suspended { @stage } else { none }
@@ -216,8 +224,9 @@ pub fn Permit.unmet_rules(
     unmet.append(time_faults.map(fault => Unmet.time(fault)))
   }
 
+  times = @request_times(at)
   if form.stage() == @stage {
-    unmet.append(as_unmet(form.faults(@would_start_work(transition))))
+    unmet.append(as_unmet(form.faults(@would_start_work(transition), times)))
   } else {
     unmet.push(:wrong_form(@stage))
   }
@@ -228,7 +237,10 @@ pub fn Permit.unmet_rules(
     if rule is :field(fault) { not fault.field.starts_with("closed") }
   }
 
-  if transition is :close(closure) { unmet.append(as_unmet(find_faults(closure, "closed"))) }
+  if transition is :close(closure) {
+    unmet.append(as_unmet(find_faults(closure, "closed", times: times)))
+  }
+
   unmet
 }
 
@@ -284,6 +296,12 @@ fn Permit.purpose(self, transition: Transition<Site>) -> Purpose {
   if transition is :suspend | :close(_) { :stop } else { :other }
 }
 
+fn Permit.request_times(self, at: Int?) -> RequestTimes {
+  if Site.time_limits is none { return RequestTimes {} }
+
+  RequestTimes { now: at, suspended_at: @timeline.suspended_at }
+}
+
 pub fn StageForm.stage(self) -> Stage {
   match self {
     :issued(_) => :issued
@@ -293,12 +311,17 @@ pub fn StageForm.stage(self) -> Stage {
   }
 }
 
-pub fn StageForm.faults(self, starts_work: Bool = true) -> List<Fault> {
+// Ages are left unchecked without a request's `times`.
+pub fn StageForm.faults(
+  self,
+  starts_work: Bool = true,
+  times: RequestTimes = RequestTimes {},
+) -> List<Fault> {
   match self {
-    :issued(form) => find_faults(form, "issued", starts_work)
-    :isolated(form) => find_faults(form, "isolated", starts_work)
-    :active(form) => find_faults(form, "active", starts_work)
-    :suspended(form) => find_faults(form, "suspended", starts_work)
+    :issued(form) => find_faults(form, "issued", starts_work, times)
+    :isolated(form) => find_faults(form, "isolated", starts_work, times)
+    :active(form) => find_faults(form, "active", starts_work, times)
+    :suspended(form) => find_faults(form, "suspended", starts_work, times)
   }
 }
 
@@ -348,8 +371,8 @@ pub spec fn Permit.may_take_at(
       @timeline.allows(limits, purpose_of(transition, @is_start_request(transition)), at, until)
     })
     and is_form_for(form, @stage)
-    and form.meets_rules(@is_start_request(transition))
-    and if transition is :close(closure) { closure.meets(required) }
+    and form.meets_rules_at(@is_start_request(transition), @request_times(at))
+    and if transition is :close(closure) { closure.meets(form_rule(true, @request_times(at))) }
 }
 
 pub spec fn Permit.is_unmet_at(
@@ -363,12 +386,14 @@ pub spec fn Permit.is_unmet_at(
   if @stage is :closed { return rule is :already_closed }
 
   starts_work = @is_start_request(transition)
+  times = @request_times(at)
   match rule {
     :already_closed => false
     :not_allowed(stage) => stage == @stage and not is_allowed(transition, stage)
     :wrong_form(stage) => stage == @stage and not is_form_for(form, stage)
-    :field(fault) => (is_form_for(form, @stage) and form.has_fault(fault, starts_work))
-      or (transition is :close(closure) and closure.has_fault(required, "closed", fault))
+    :field(fault) => (is_form_for(form, @stage) and form.has_fault(fault, starts_work, times))
+      or (transition is :close(closure)
+        and closure.has_fault(form_rule(true, times), "closed", fault))
     :time(fault) => Site.time_limits is some(limits)
       and @timeline.has_fault(limits, purpose_of(transition, starts_work), at, until, fault)
   }
@@ -416,10 +441,10 @@ pub spec fn Step.covers(self, minute: Int) -> Bool {
   @at is some(start) and @until is some(end) and start <= minute < end
 }
 
-pub spec fn Step.is_valid_at(self, stage: Stage) -> Bool {
+pub spec fn Step.is_valid_at(self, stage: Stage, times: RequestTimes) -> Bool {
   is_allowed(@transition, stage)
     and is_form_for(@form, stage)
-    and if @transition is :close(closure) { closure.meets(required) }
+    and if @transition is :close(closure) { closure.meets(form_rule(true, times)) }
 }
 
 // Where the first `count` steps of a history leave a permit.
@@ -438,7 +463,17 @@ pub spec fn stage_after<Site: StageForms>(history: [Step<Site>], count: Int) -> 
 pub spec fn timeline_after<Site: StageForms>(history: [Step<Site>], count: Int) -> Timeline {
   step = history.get(count - 1) else return Timeline {}
   before = timeline_after(history, count - 1)
-  if step.at is some(at) { before.after_step(at) } else { before }
+  if step.at is some(at) { before.after_step(at, step.transition is :suspend) } else { before }
+}
+
+// What the readings of the step at `index` were held against.
+pub spec fn times_of_step<Site: StageForms>(history: [Step<Site>], index: Int) -> RequestTimes {
+  if Site.time_limits is none { return RequestTimes {} }
+
+  RequestTimes {
+    now: history.get(index)?.at,
+    suspended_at: timeline_after(history, index).suspended_at,
+  }
 }
 
 pub spec fn is_allowed<Site: StageForms>(transition: Transition<Site>, stage: Stage) -> Bool {
@@ -461,23 +496,32 @@ pub spec fn is_form_for<Site: StageForms>(form: StageForm<Site>, stage: Stage) -
   }
 }
 
-// Whether it meets all of its rules, including those for starting work.
+// Whether it meets all of its rules, including those for starting work, but apart from ages.
 pub spec fn StageForm.is_complete(self) -> Bool { @meets_rules(starts_work: true) }
 
 pub spec fn StageForm.meets_rules(self, starts_work: Bool) -> Bool {
+  @meets_rules_at(starts_work, RequestTimes {})
+}
+
+pub spec fn StageForm.meets_rules_at(self, starts_work: Bool, times: RequestTimes) -> Bool {
   match self {
-    :issued(form) => form.meets(form_rule(starts_work))
-    :isolated(form) => form.meets(form_rule(starts_work))
-    :active(form) => form.meets(form_rule(starts_work))
-    :suspended(form) => form.meets(form_rule(starts_work))
+    :issued(form) => form.meets(form_rule(starts_work, times))
+    :isolated(form) => form.meets(form_rule(starts_work, times))
+    :active(form) => form.meets(form_rule(starts_work, times))
+    :suspended(form) => form.meets(form_rule(starts_work, times))
   }
 }
 
-pub spec fn StageForm.has_fault(self, fault: Fault, starts_work: Bool) -> Bool {
+pub spec fn StageForm.has_fault(
+  self,
+  fault: Fault,
+  starts_work: Bool,
+  times: RequestTimes,
+) -> Bool {
   match self {
-    :issued(form) => form.has_fault(form_rule(starts_work), "issued", fault)
-    :isolated(form) => form.has_fault(form_rule(starts_work), "isolated", fault)
-    :active(form) => form.has_fault(form_rule(starts_work), "active", fault)
-    :suspended(form) => form.has_fault(form_rule(starts_work), "suspended", fault)
+    :issued(form) => form.has_fault(form_rule(starts_work, times), "issued", fault)
+    :isolated(form) => form.has_fault(form_rule(starts_work, times), "isolated", fault)
+    :active(form) => form.has_fault(form_rule(starts_work, times), "active", fault)
+    :suspended(form) => form.has_fault(form_rule(starts_work, times), "suspended", fault)
   }
 }

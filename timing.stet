@@ -18,10 +18,18 @@ pub data Timeline {
   first: Int? = none,
   // The greatest time of any step. That needn't be the last step's, as a suspension can have any.
   latest: Int? = none,
+  // What `latest` was just after the latest suspension, so backdating one can't let old readings
+  // in.
+  suspended_at: Int? = none,
 }
 
-internal fn Timeline.after_step(self, at: Int) -> Timeline {
-  Timeline { first: @first else at, latest: max(@latest else at, at) }
+internal fn Timeline.after_step(self, at: Int, is_suspension: Bool) -> Timeline {
+  latest = max(@latest else at, at)
+  Timeline {
+    first: @first else at,
+    latest,
+    suspended_at: if is_suspension { latest } else { @suspended_at },
+  }
 }
 
 // What a request is for, as far as these rules go. To stop is to suspend or close.

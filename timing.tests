@@ -1,9 +1,10 @@
-import ./forms { Form, optional }
-import ./permit { Permit, Refusal, Stage, StageForm, StageForms, Transition }
+import json
+import ./forms { Form, optional, required }
+import ./permit { Permit, Refusal, Stage, StageForm, StageForms, Step, Transition }
 
-// A timed site whose forms ask for nothing.
-data Sheet { remarks: Text = "" }
-Sheet is Form { remarks as optional }
+// A timed site that has the same form at every stage, which can be left blank.
+data Sheet { read_at: Int? = none }
+Sheet is Form { read_at as optional.no_older_than(5) }
 
 data Yard {}
 
@@ -132,4 +133,150 @@ test "work may only go on while the permit is active, and in its latest shift" {
 
   expect outcome(edit permit, :close(Sheet {}), 31, 40) == "closed"
   expect working_minutes(permit) == [] and permit.shift_end() is none
+}
+
+data Samples { sampled_at: List<Int> = [] }
+Samples is Form { sampled_at as required.no_older_than(5).for_starting_work() }
+
+data Lab {}
+
+Lab is StageForms {
+  Issued = Sheet
+  Isolated = Samples
+  Active = Sheet
+  Suspended = Sheet
+  Closed = Sheet
+  time_limits = TimeLimits { longest_shift: 60, life: 90 }
+}
+
+test "a site's own limits and ages are the ones that are listed" {
+  var permit = Permit<Lab>.issue()
+  permit.attempt(:isolate, :issued(Sheet {}), at: 0)
+  stale: StageForm<Lab> = :isolated(Samples { sampled_at: [35, 34] })
+  preview = Refusal { unmet: permit.unmet_rules(:activate, stale, at: 40, until: 101) }
+  expect "{preview}" == "{too_long}; {past_life}; isolated.sampled_at[1] is more than 5 minutes old"
+  permit.attempt(:activate, stale, at: 40, until: 101) catch refusal { expect refusal == preview }
+  expect permit.stage == :isolated
+
+  fresh: StageForm<Lab> = :isolated(Samples { sampled_at: [35, 40] })
+  expect permit.unmet_rules(:activate, fresh, at: 40, until: 90) == []
+  permit.attempt(:activate, fresh, at: 40, until: 90)
+  expect permit.stage == :active
+}
+
+type Action = isolate | activate | suspend | resume | close
+
+// Each time is drawn as an offset, so that many requests land on or beside a limit.
+type Pick = Int where 0 <= it <= 15
+
+type Request {
+  action: Action,
+  is_helped: Bool,
+  at: Pick,
+  until: Pick,
+  read_at: Pick,
+  closed_at: Pick,
+}
+
+fn offset(from: Int, offsets: [Int], pick: Pick) -> Int? { from + try offsets.get(pick) }
+
+// The model goes by the ticket's words, and searches the whole history for each request.
+fn model_time_faults(
+  history: [Step<Yard>],
+  action: Action,
+  starts_work: Bool,
+  at: Int?,
+  until: Int?,
+) -> List<Text> {
+  var faults = List<Text>()
+  if at is none { faults.push("the time is missing") }
+  is_early = at is some(now) and history.any(step => time_of(step) > now)
+  if is_early and action is not :suspend | :close {
+    faults.push("the time is earlier than a step on record")
+  }
+
+  if not starts_work { return faults }
+
+  end = until else return faults + ["the shift's end is missing"]
+  if at is some(start) and start >= end { faults.push("the shift must end after it starts") }
+  if at is some(start) and end > start + 60 { faults.push(too_long) }
+  if history.first() is some(step) and end > time_of(step) + 90 { faults.push(past_life) }
+  faults
+}
+
+fn model_age_faults(history: [Step<Yard>], stage: Stage, sheet: Sheet, at: Int?) -> List<Text> {
+  reading = sheet.read_at else return []
+  var faults = List<Text>()
+  if at is some(now) and reading > now { faults.push("is in the future") }
+  if at is some(now) and reading < now - 5 { faults.push("is more than 5 minutes old") }
+  if history.find_last_where(step => step.transition is :suspend) is some(last) {
+    if history[..last + 1].any(step => reading <= time_of(step)) {
+      faults.push("isn't later than the suspension")
+    }
+  }
+
+  faults.map(fault => "{stage}.read_at {fault}")
+}
+
+fn time_of(step: Step<Yard>) -> Int { step.at else panic("a timed step has a time") }
+
+test "any series of timed requests agrees with a plain model" (requests: List<Request>) {
+  var permit = Permit<Yard>.issue(), clock = 0
+  for request in requests {
+    // Many requests have to be for the next stage, or few permits would get far.
+    action: Action = match permit.stage {
+      :issued if request.is_helped => :isolate
+      :isolated if request.is_helped => :activate
+      :active if request.is_helped => :suspend
+      :suspended if request.is_helped => :resume
+      else => request.action
+    }
+
+    at = offset(clock, [0, 0, 0, 1, 1, 1, 2, 2, 5, 6, 7, 29, 30, -1, -7], request.at)
+    now = at else clock
+    until = offset(now, [1, 1, 1, 2, 2, 3, 5, 9, 30, 59, 60, 60, 61, 0, -1], request.until)
+    sheet = Sheet { read_at: offset(now, [0, 0, -1, -2, -5, -6, 1], request.read_at) }
+    closure = Sheet { read_at: offset(now, [0, 0, -1, -2, -5, -6, 1], request.closed_at) }
+    transition: Transition<Yard> = match action {
+      :isolate => :isolate
+      :activate => :activate
+      :suspend => :suspend
+      :resume => :resume
+      :close => :close(closure)
+    }
+
+    // permit.tests has the model of which transitions are allowed.
+    next = permit.next_stage(transition)
+    var expected = List<Text>()
+    if next is none {
+      expected.push("that transition isn't allowed while the permit is {permit.stage}")
+    }
+
+    starts_work = action is :activate or next is some(:active)
+    expected.append(model_time_faults(permit.history, action, starts_work, at, until))
+    expected.append(model_age_faults(permit.history, permit.stage, sheet, at))
+    if action is :close {
+      expected.append(model_age_faults(permit.history, :closed, closure, at))
+    }
+
+    form = form_for(permit.stage, sheet)
+    expect permit.unmet_rules(transition, form, at, until).map(rule => "{rule}") == expected
+
+    // Closing is only previewed, for the same reason.
+    if not expected.is_empty() or action is :close { continue }
+
+    permit.attempt(transition, form, at, until)
+    clock = now
+    shift = if starts_work and until is some(end) { (now, end) } else { (0, 0) }
+    for minute in now - 10..now + 70 {
+      expect permit.may_work_at(minute) == (shift.0 <= minute < shift.1)
+    }
+  }
+
+  var restored = Permit<Yard>.issue()
+  for step in json.decode<List<Step<Yard>>>(json.encode(permit.history)) {
+    restored.attempt(step.transition, step.form, step.at, step.until)
+  }
+
+  expect restored == permit
 }
