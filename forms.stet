@@ -125,6 +125,16 @@ Fault is Shown {
 // Why a value can't be a default. `blank` is what to write for the required field that it answers.
 pub type Flaw = answers(field: Text, blank: Text) | out_of_bounds(Fault)
 
+// The kinds of rule that not every stage or site can use.
+pub type RuleKind = starting_work | age
+
+fn Rule.is_of_kind(self, kind: RuleKind) -> Bool {
+  match kind {
+    :starting_work => @is_for_starting_work
+    :age => @max_age is not none
+  }
+}
+
 // A form, or anything that can be a field of one. It only `builds` to see each field's default.
 pub trait Form reads, builds {
   note Rule
@@ -163,9 +173,9 @@ pub trait Form reads, builds {
     :out_of_bounds(try faults.first())
   }
 
-  // Returns the path of a field inside it whose rule is for starting work. `seen` names the forms
+  // Returns the path of a field inside it that has this kind of rule. `seen` names the forms
   // that have been searched, since a form may contain itself.
-  find_starting_field(_field: Str, edit _seen: List<Text>) -> Text? uses nothing { none }
+  find_field(_kind: RuleKind, _field: Str, edit _seen: List<Text>) -> Text? uses nothing { none }
 
   // Whether it meets all of its rules that apply.
   spec meets(self, rule: Rule) -> Bool
@@ -241,14 +251,14 @@ every record of Form is Form {
     none
   }
 
-  fn find_starting_field(field: Str, edit seen: List<Text>) -> Text? {
+  fn find_field(kind: RuleKind, field: Str, edit seen: List<Text>) -> Text? {
     if seen.has(Self.facts.full_name) { return none }
 
     seen.push(Self.facts.full_name)
     for part<F> in Self {
       path = path_of(field, part.name, part.index)
-      if (part.note else required).is_for_starting_work { return path }
-      if F.find_starting_field(path, edit seen) is some(inner) { return inner }
+      if (part.note else required).is_of_kind(kind) { return path }
+      if F.find_field(kind, path, edit seen) is some(inner) { return inner }
     }
 
     none
@@ -373,8 +383,8 @@ Optional<T: Form> is Form {
     value.find_flaw(rule, field)
   }
 
-  fn find_starting_field(field: Str, edit seen: List<Text>) -> Text? {
-    T.find_starting_field(field, edit seen)
+  fn find_field(kind: RuleKind, field: Str, edit seen: List<Text>) -> Text? {
+    T.find_field(kind, field, edit seen)
   }
 
   spec fn meets(self, rule: Rule) -> Bool {
@@ -426,8 +436,8 @@ List<T: Form> is Form {
     none
   }
 
-  fn find_starting_field(field: Str, edit seen: List<Text>) -> Text? {
-    T.find_starting_field("{field}[0]", edit seen)
+  fn find_field(kind: RuleKind, field: Str, edit seen: List<Text>) -> Text? {
+    T.find_field(kind, "{field}[0]", edit seen)
   }
 
   spec fn meets(self, rule: Rule) -> Bool {

@@ -31,11 +31,18 @@ pub trait StageForms {
   internal const has_usable_forms: Bool = check_no_starting_rule<Self.Issued>(:issued)
     and check_no_starting_rule<Self.Active>(:active)
     and check_no_starting_rule<Self.Closed>(:closed)
-    and check_time_limits(Self.time_limits)
+    and if Self.time_limits is some(limits) {
+      check_time_limits(limits)
+    } else {
+      check_no_age<Self.Issued>(:issued)
+        and check_no_age<Self.Isolated>(:isolated)
+        and check_no_age<Self.Active>(:active)
+        and check_no_age<Self.Suspended>(:suspended)
+        and check_no_age<Self.Closed>(:closed)
+    }
 }
 
-fn check_time_limits(declared: TimeLimits?) -> Bool {
-  limits = declared else return true
+fn check_time_limits(limits: TimeLimits) -> Bool {
   for (name, minutes) in [("longest_shift", limits.longest_shift), ("life", limits.life)] {
     if minutes < 1 {
       fail Refused { message: "`{name}` is {minutes}, but must be at least 1." }
@@ -45,10 +52,20 @@ fn check_time_limits(declared: TimeLimits?) -> Bool {
   true
 }
 
+// Refuses an age on an untimed site's form, where there's no time to hold it against.
+fn check_no_age<F: Form>(stage: Stage) -> Bool {
+  var seen = List<Text>()
+  field = F.find_field(:age, stage.name, edit seen) else return true
+  fail Refused {
+    message: "`{field}` has an age, but the site isn't timed. Declare the site's `time_limits`, "
+      + "or remove `no_older_than`.",
+  }
+}
+
 // Refuses a rule for starting work on a form that never starts any, where it would be ignored.
 fn check_no_starting_rule<F: Form>(stage: Stage) -> Bool {
   var seen = List<Text>()
-  field = F.find_starting_field(stage.name, edit seen) else return true
+  field = F.find_field(:starting_work, stage.name, edit seen) else return true
   fail Refused {
     message: "`{field}` has a rule for starting work, but the {stage} stage's form never starts "
       + "work. Remove `for_starting_work()`, or move the field to the isolated or suspended form.",

@@ -363,7 +363,28 @@ for field in 'Text = ""' 'List<Bool> = []' 'standard.Energy? = none' 'standard.G
   refuses "\`entry\` has an age, but isn't a number." Sheet "$(sheet "$field" 'required.no_older_than(5)')"
 done
 
+# Only a timed site can have one, on any stage's form and however deep it is.
+untimed="has an age, but the site isn't timed."
+samples='data Samples { sampled_at: List<Int> = [] }
+Samples is Form { sampled_at as required.no_older_than(5).for_starting_work() }'
+
+stage=Isolated
+accepts Samples "$samples"
 limits=
+refuses "\`isolated.sampled_at\` $untimed" Samples "$samples"
+
+nested="$(sheet 'List<(Text, Reading?)>? = none' optional)
+data Reading { annexes: List<Reading> = [], at: Int? = none }
+Reading is Form { at as optional.no_older_than(0) }"
+
+for stage in Issued Isolated Active Suspended Closed; do
+  timed 60 90
+  accepts Sheet "$nested"
+  limits=
+  refuses "\`$(echo "$stage" | tr A-Z a-z).entry[0].1.at\` $untimed" Sheet "$nested"
+done
+
+stage=Issued
 
 # Only `attempt` can change a permit.
 refuses 'readonly' standard.IssueForm '' 'permit.stage = :active'
