@@ -7,7 +7,7 @@ pub module
 
 must be proved
 
-import ./forms { Form, optional, required }
+import ./forms { Form, Rule, optional, required }
 import ./permit { StageForms }
 
 // Selects these forms, as in `Permit<Standard>`.
@@ -24,9 +24,13 @@ Standard is StageForms {
 // `oxygen` is a share of the air, and `flammable` is a share of the lower explosive limit.
 pub data GasTest { oxygen: Int? = none, flammable: Int? = none, tested_by: Text = "" }
 
+// The gas test in timed.stet has these limits too.
+internal const oxygen_rule: Rule = required.between(195, 235)
+internal const flammable_rule: Rule = required.between(0, 50)
+
 GasTest is Form {
-  oxygen as required.between(195, 235)
-  flammable as required.between(0, 50)
+  oxygen as oxygen_rule
+  flammable as flammable_rule
   tested_by as required
 }
 

@@ -1,0 +1,181 @@
+import json
+import ./permit { Permit, Refusal, StageForm, Step, Transition }
+
+type TimedPermit = Permit<TimedStandard>
+type TimedForm = StageForm<TimedStandard>
+
+const issue_form: IssueForm = IssueForm {
+  work: "Replace seal",
+  location: "P-101",
+  supervisor: "Ana",
+}
+
+const work_form: WorkForm = WorkForm { supervisor: "Ana" }
+const closure_form: ClosureForm = ClosureForm { is_area_safe: true, supervisor: "Cy" }
+const bare_suspension: SuspensionForm = SuspensionForm { reason: "Gas alarm", supervisor: "Ana" }
+
+fn gas_test(tested_at: Int?) -> GasTest {
+  GasTest { oxygen: 209, flammable: 0, tested_by: "Bo", tested_at }
+}
+
+fn isolation(tested_at: Int?) -> TimedForm {
+  point = IsolationPoint { tag: "MCC-4", energy: :electrical, lock: "L17", is_proved_dead: true }
+  :isolated(IsolationForm { points: [point], gas_test: gas_test(tested_at), supervisor: "Ana" })
+}
+
+fn retest(tested_at: Int) -> TimedForm {
+  :suspended(SuspensionForm { ..bare_suspension, gas_test: gas_test(tested_at) })
+}
+
+// Returns why the permit refused, or else the stage that it moved to. The preview has to agree.
+fn outcome(
+  edit permit: TimedPermit,
+  transition: Transition<TimedStandard>,
+  form: TimedForm,
+  at: Int,
+  until: Int? = none,
+) -> Text {
+  before = copy permit
+  preview = permit.unmet_rules(transition, form, at, until)
+  permit.attempt(transition, form, at, until) catch refusal {
+    expect refusal.unmet == preview and permit == before
+    return "{refusal}"
+  }
+
+  expect preview == []
+  "{permit.stage}"
+}
+
+fn isolated_at(at: Int) -> TimedPermit {
+  var permit = TimedPermit.issue()
+  expect outcome(edit permit, :isolate, :issued(issue_form), at) == "isolated"
+  permit
+}
+
+// A permit that was isolated at 1000, and activated at 1060 until 1780.
+fn suspended_at(at: Int) -> TimedPermit {
+  var permit = isolated_at(1000)
+  expect outcome(edit permit, :activate, isolation(1030), 1060, 1780) == "active"
+  expect outcome(edit permit, :suspend, :active(work_form), at) == "suspended"
+  permit
+}
+
+test "work starts for at most 720 minutes, on a gas test that's at most 30 minutes old" {
+  var permit = isolated_at(1000)
+  expect outcome(edit permit, :activate, isolation(1029), 1060, 1781)
+    == "the shift is longer than 720 minutes; "
+      + "isolated.gas_test.tested_at is more than 30 minutes old"
+  expect outcome(edit permit, :activate, isolation(1061), 1060, 1060)
+    == "the shift must end after it starts; isolated.gas_test.tested_at is in the future"
+
+  expect outcome(edit permit, :activate, isolation(1030), 1060, 1780) == "active"
+  expect permit.shift_end() == 1780
+  expect permit.may_work_at(each(1060, 1779)) and not permit.may_work_at(each(1059, 1780))
+}
+
+test "work can't resume on a gas test from before the alarm" {
+  var permit = suspended_at(1070)
+  expect not permit.may_work_at(1075)
+  expect outcome(edit permit, :resume, retest(1070), 1080, 1500)
+    == "suspended.gas_test.tested_at isn't later than the suspension"
+  expect outcome(edit permit, :resume, retest(1030), 1080, 1500)
+    == "suspended.gas_test.tested_at is more than 30 minutes old; "
+      + "suspended.gas_test.tested_at isn't later than the suspension"
+
+  expect outcome(edit permit, :resume, retest(1071), 1080, 1500) == "active"
+  expect permit.may_work_at(each(1080, 1499)) and not permit.may_work_at(each(1075, 1500))
+}
+
+fn closed_permit() -> TimedPermit {
+  var permit = suspended_at(1780)
+  expect outcome(edit permit, :resume, retest(11000), 11000, 11080) == "active"
+  expect outcome(edit permit, :suspend, :active(work_form), 20000) == "suspended"
+  expect outcome(edit permit, :close(closure_form), :suspended(bare_suspension), 5) == "closed"
+  permit
+}
+
+test "a permit runs out after 10080 minutes, but can be suspended and closed at any time" {
+  var permit = suspended_at(1780)
+  expect outcome(edit permit, :resume, retest(11000), 11000, 11081)
+    == "the shift ends after the permit runs out"
+
+  permit = closed_permit()
+  expect permit.history.map(step => step.at) == [1000, 1060, 1780, 11000, 20000, 5]
+  expect outcome(edit permit, :activate, isolation(0), 0) == "the permit is closed"
+}
+
+test "backdating a suspension doesn't let an earlier time or gas test in" {
+  var permit = suspended_at(900)
+  unsigned = SuspensionForm { reason: "Gas alarm", gas_test: gas_test(1050) }
+  expect outcome(edit permit, :resume, :suspended(unsigned), 1059)
+    == "the time is earlier than a step on record; the shift's end is missing; "
+      + "suspended.gas_test.tested_at isn't later than the suspension; "
+      + "suspended.supervisor is missing"
+}
+
+test "a suspension before work starts also makes a gas test too early" {
+  var permit = isolated_at(1000)
+  signed = IsolationForm { supervisor: "Ana" }
+  expect outcome(edit permit, :suspend, :isolated(signed), 1010) == "suspended"
+  expect outcome(edit permit, :resume, :suspended(bare_suspension), 1010) == "isolated"
+
+  expect outcome(edit permit, :activate, isolation(1005), 1025, 1100)
+    == "isolated.gas_test.tested_at isn't later than the suspension"
+  expect outcome(edit permit, :activate, isolation(none), 1025, 1100)
+    == "isolated.gas_test.tested_at is missing"
+  expect outcome(edit permit, :resume, :issued(issue_form), 999)
+    == "that transition isn't allowed while the permit is isolated; "
+      + "the time is earlier than a step on record; the form isn't the one for the isolated stage"
+}
+
+test "the earliest and latest times are like any others" {
+  (earliest, latest) = (Int.min_value(), Int.max_value())
+  var permit = isolated_at(earliest)
+  expect outcome(edit permit, :activate, isolation(earliest), latest, latest)
+    == "the shift must end after it starts; the shift ends after the permit runs out; "
+      + "isolated.gas_test.tested_at is more than 30 minutes old"
+
+  permit = isolated_at(latest - 7)
+  expect outcome(edit permit, :activate, isolation(latest - 7), latest - 7, latest) == "active"
+  expect restore(json.encode(permit.history)) == permit
+}
+
+// Sites have histories like this one on file, so a change that can't read it loses their permits.
+const saved_history: Text = `[{"transition":"isolate","form":{"issued":`
+  + `{"work":"Replace seal","location":"P-101","supervisor":"Ana"}},"at":1000},`
+  + `{"transition":"activate","form":{"isolated":{"points":[`
+  + `{"tag":"MCC-4","energy":"electrical","lock":"L17","is_proved_dead":true}],`
+  + `"gas_test":{"oxygen":209,"flammable":0,"tested_by":"Bo","tested_at":1030},`
+  + `"supervisor":"Ana"}},"at":1060,"until":1780},`
+  + `{"transition":"suspend","form":{"active":{"remarks":"","supervisor":"Ana"}},"at":1780},`
+  + `{"transition":"resume","form":{"suspended":{"reason":"Gas alarm",`
+  + `"gas_test":{"oxygen":209,"flammable":0,"tested_by":"Bo","tested_at":11000},`
+  + `"supervisor":"Ana"}},"at":11000,"until":11080},`
+  + `{"transition":"suspend","form":{"active":{"remarks":"","supervisor":"Ana"}},"at":20000},`
+  + `{"transition":{"close":{"is_area_safe":true,"supervisor":"Cy"}},"form":{"suspended":`
+  + `{"reason":"Gas alarm","gas_test":{"tested_by":""},"supervisor":"Ana"}},"at":5}]`
+
+fn restore(saved: Str) -> TimedPermit {
+  var permit = TimedPermit.issue()
+  for step in json.decode<List<Step<TimedStandard>>>(saved) {
+    permit.attempt(step.transition, step.form, step.at, step.until)
+  }
+
+  permit
+}
+
+test "a saved timed history keeps its format, and gives the same permit back" {
+  expect json.encode(closed_permit().history) == saved_history
+  expect restore(saved_history) == closed_permit()
+}
+
+test "a saved timed history isn't restored if a shift ends too late, or a step has no time" {
+  expect restore(saved_history.replace("11080", "11081")) fails Refusal {
+    unmet: [:time(:past_life)],
+  }
+
+  at = each(1000, 1060, 1780, 11000, 20000, 5)
+  expect restore(saved_history.replace(`,"at":` + "{at}", "")) fails Refusal {
+    unmet: [:time(:no_time)],
+  }
+}
