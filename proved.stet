@@ -5,9 +5,13 @@
 must be proved
 
 import json
-import ./forms { Form, find_faults, is_blank_text, optional, required }
-import ./permit { Permit, StageForm, StageForms, Step, Transition }
+import ./forms { Form, RequestTimes, find_faults, is_blank_text, optional, required }
+import ./permit { Permit, StageForm, StageForms, Step, Transition, stage_after, timeline_after }
 import ./standard { Standard }
+import ./timed { TimedStandard }
+import ./timing { TimeLimits }
+
+part proved_timed
 
 // Nobody works on live plant or in bad air. The limits are written out here, and aren't read from
 // the forms' rules.
