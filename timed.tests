@@ -179,3 +179,14 @@ test "a saved timed history isn't restored if a shift ends too late, or a step h
     unmet: [:time(:no_time)],
   }
 }
+
+test "a long history doesn't slow each request down" {
+  var permit = isolated_at(0)
+  signed = IsolationForm { supervisor: "Ana" }
+  for minute in 0..100_000 {
+    permit.attempt(:suspend, :isolated(signed), minute)
+    permit.attempt(:resume, :suspended(bare_suspension), minute)
+  }
+
+  expect permit.history.size == 200_001
+}

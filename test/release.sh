@@ -1,7 +1,7 @@
 #!/bin/sh
 # Releases programs that have long forms of their own. A site's release proves the package's claims
 # again for its forms wherever it relies on them, so a proof that only copes with short forms would
-# stop the site from shipping.
+# stop the site from shipping. The longest proofs take over a minute, so slow/release.sh runs those.
 set -eu
 
 package=$PWD
@@ -12,8 +12,10 @@ cp "$package/package.stet" .
 stet add "$package" plant/permit > log 2>&1 || { cat log; exit 1; }
 mkdir src
 
+limits= at=
+
 # Releases a program that has the declarations $2, and hands in a blank Sheet as its issue form.
-# That has to be refused for $1 unmet rules.
+# That has to be refused for $1 unmet rules. For a timed site, $limits and $at add to the program.
 releases() {
   cat > src/main.stet <<END
 import plant/permit { Permit, StageForms }
@@ -29,11 +31,12 @@ Site is StageForms {
   Active = standard.WorkForm
   Suspended = standard.SuspensionForm
   Closed = standard.ClosureForm
+  $limits
 }
 
 fn main() {
   var permit = Permit<Site>.issue()
-  permit.attempt(:isolate, :issued(Sheet {})) catch refusal {
+  permit.attempt(:isolate, :issued(Sheet {})$at) catch refusal {
     Console.print("{refusal.unmet.size}")
   }
 }
@@ -42,10 +45,6 @@ END
   unmet=$(out/main)
   [ "$unmet" = "$1" ] || { echo "Expected $1 unmet rules, and got: $unmet"; exit 1; }
 }
-
-releases 24 "pub data Sheet {
-$(seq -f '  is_step_%g_done: Bool = false,' 24)
-}"
 
 # Prints $1 blank fields, which take each kind in turn. Each has one unmet rule.
 fields() {
@@ -64,22 +63,46 @@ fields() {
   done
 }
 
-# A site that claims nothing needs no proof of its forms, so their length doesn't matter.
-releases 300 "must not panic
-pub data Sheet {
-$(fields 300)
-}"
-
-# One that does rely on the package gets its proof, for a long form or a deep one.
+# A site that relies on the package gets its proof, for a long form or a deep one.
 claim='pub fn isolate(edit permit: Permit<Site>, sheet: Sheet) {
   claim if succeeds { permit.stage is :isolated and sheet.answer_8 }
 
   permit.attempt(:isolate, :issued(sheet))
 }'
 
-releases 100 "$claim
+# Releases a timed site whose form has $1 fields. Each number and gas test among them has an age.
+releases_timed() {
+  limits='time_limits = timing.TimeLimits { longest_shift: 60, life: 90 }' at=', at: 0'
+  releases "$1" "import plant/permit/forms { Form, required }
+import plant/permit/timed
+import plant/permit/timing
+$(echo "$claim" | sed "s/:issued(sheet)/&$at/")
+pub data Sheet {
+$(fields "$1" | sed 's/standard.GasTest/timed.GasTest/')
+}
+Sheet is Form {
+$(seq -f '  answer_%g as required.no_older_than(30)' 1 8 "$1")
+}"
+  limits= at=
+}
+
+if [ "${1:-}" = longest ]; then
+  releases 100 "$claim
 pub data Sheet {
 $(fields 100)
+}"
+  releases_timed 100
+  exit
+fi
+
+releases 24 "pub data Sheet {
+$(seq -f '  is_step_%g_done: Bool = false,' 24)
+}"
+
+# A site that claims nothing needs no proof of its forms, so their length doesn't matter.
+releases 300 "must not panic
+pub data Sheet {
+$(fields 300)
 }"
 
 releases 50 "$claim
@@ -92,3 +115,5 @@ pub data Annex {
 $(fields 24)
   crew: (Text, Text, Text, Text, Text, Text, Text, Text, Text, Text, Text, Text)? = none,
 }"
+
+releases_timed 24
