@@ -215,7 +215,7 @@ every record of Form is Form {
     var found = List<Fault>()
     spec var names: List<[u8]> = []
     for part in Self {
-      // Short forms are proved without these steps, but long ones aren't (test/release.sh).
+      // Short forms are proved without these steps, but long ones aren't (slow/release.sh).
       invariant lists_parts(found, self, rule, field, names)
 
       path = path_of(field, part.name, part.index)

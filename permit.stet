@@ -1,8 +1,8 @@
 // Drives work permits through issue, isolation, suspension and closure.
 //
 // A permit leaves a stage only by handing in that stage's form, and only if the form meets every
-// rule that its type declares for that request. standard.stet has a set of forms, or a site can
-// declare its own.
+// rule that its type declares for that request. standard.stet has a set of forms, and timed.stet
+// has one for a timed site. Or a site can declare its own.
 
 pub module
 
