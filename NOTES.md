@@ -1,7 +1,7 @@
 # Notes
 
 ## Open questions
-1. **Should a suspension with a mistyped time be correctable?** A suspension records any time, and no later request to resume may be earlier. So one that's dated at or past the end of the permit's life, say 107000 for 1070, means that work can never resume, and the permit has to be closed and a new one issued. We keep it so, since that's the safe side.
+1. **May an extension take a shift past the site's limits?** The ticket's refusals don't mention the longest shift or the permit's life, so repeated extensions could keep work going for ever on one gas test. That would break rule 9, so we refuse an extension that ends more than the longest shift after the shift's start, or after the permit runs out. A standard shift that's already 720 minutes long can't be extended at all, and still takes a suspension and a new gas test. If overruns should be allowed beyond that, say by how much.
 
 ## Rules that always hold
 1. A permit never moves while a rule on its current stage's form is unmet, if that rule applies to my request. Work never starts or resumes unless every rule on the form is met, including those for starting work.
@@ -10,9 +10,10 @@
 4. A suspended permit resumes only to the stage that it was suspended from.
 5. A closed permit never changes again.
 6. With the standard forms, timed or not, no gas reading, isolation point or time keeps me from suspending or closing a permit.
-7. A history that I've saved gives me the same permit back, however much later I restore it, unless a rule has been tightened since.
+7. A history that I've saved, with or without extensions, gives me the same permit back, however much later I restore it, unless a rule has been tightened since.
 8. No form's default ever answers a required field.
-9. A timed permit only allows work during a shift that's within the site's limits, and that began on readings fresh enough for their rules.
+9. A timed permit only allows work during a shift that's within the site's limits, and that began on readings fresh enough for their rules. That goes for an extended shift too.
+10. An extension never shortens a shift, moves its start, or brings back one that's over.
 
 ## Other rules
 - A form is handed in with each attempt, so a permit that returns to a stage needs that stage's form again.
@@ -25,7 +26,10 @@
 - An optional section that defaults to a blank one, as in `GasTest? = GasTest {}`, has to be filled in or set to none.
 - A request to activate is checked against the rules for starting work, and those for its shift, even where activating isn't allowed. A permit with no steps yet has no time at which it runs out.
 - A request that gives no time to a timed permit is refused with "the time is missing", even one to suspend or close. The rules that don't need its time are still listed.
-- A shift's end on a request that doesn't start work is ignored, and doesn't go on record. The same goes for any time or end that's given to an untimed permit.
+- I can extend an active timed permit's shift, more than once, by handing in the active stage's form with a time and a later end. It goes on record as a step, and the permit stays active.
+- An extension doesn't start work, so the rules for starting work don't apply, even where extending isn't allowed. The form's other rules do, including its ages.
+- An extension's refusal lists the site's limits after the other faults in its time and shift, in the same words as for activating, and only if the permit is active.
+- A shift's end on a request that doesn't start work or extend a shift is ignored, and doesn't go on record. The same goes for any time or end that's given to an untimed permit, which can't be extended.
 - Asking an untimed permit whether work may go on stops the build.
 - A permit's life runs from its first step even if that's a suspension.
 - The build checks an optional time's default against its bounds, but can't check its age.
@@ -37,3 +41,4 @@ The owner has settled these:
 - Resuming work doesn't need the isolation confirmed again. The standard suspension form asks for a new gas test, but not whether the locks are still on.
 - It's for the site to keep a closed permit from being replaced by an earlier state. A copy from before the closure, or a history without its last step, gives an open permit, and the package can't tell.
 - A required list or optional can't default to a blank section that asks for nothing, as in `rows: List<Remarks> = [Remarks {}]`. That stops the build.
+- A suspension with a mistyped time can't be corrected. If it's dated at or past the end of the permit's life, work can never resume, so I close that permit and issue another.
