@@ -209,7 +209,7 @@ pub fn Permit.attempt(
   if Site.time_limits is not none and at is some(now) {
     step.at = now
     if next is :active { step.until = until }
-    @timeline = @timeline.after_step(now, is_suspension: next is :suspended)
+    @timeline = @timeline.after_step(now, step.until, is_suspension: next is :suspended)
   }
 
   @suspended_from = if next is :suspended { @stage } else { none }
@@ -266,8 +266,7 @@ pub fn Permit.may_work_at(self, minute: Int) -> Bool {
   claim result == (@stage is :active and @history.last() is some(step) and step.covers(minute))
 
   _ = is_timed<Site>
-  end = @shift_end() else return false
-  @history.last()?.at is some(start) and start <= minute < end
+  @timeline.shift is some(shift) and shift.start <= minute < shift.end
 }
 
 // Stops the build if the site isn't timed, where neither yes nor no would be a safe answer.
@@ -285,8 +284,7 @@ fn check_is_timed(limits: TimeLimits?) -> Bool {
 pub fn Permit.shift_end(self) -> Int? {
   claim (result is not none) == (@stage is :active and Site.time_limits is not none)
 
-  // An active permit's last step is the one that started work, and no other kind has an end.
-  @history.last()?.until
+  @timeline.shift?.end
 }
 
 // Returns where a transition leads, or none if it isn't allowed at this stage.
@@ -480,7 +478,8 @@ pub spec fn stage_after<Site: StageForms>(history: [Step<Site>], count: Int) -> 
 pub spec fn timeline_after<Site: StageForms>(history: [Step<Site>], count: Int) -> Timeline {
   step = history.get(count - 1) else return Timeline {}
   before = timeline_after(history, count - 1)
-  if step.at is some(at) { before.after_step(at, step.transition is :suspend) } else { before }
+  at = step.at else return before
+  before.after_step(at, step.until, step.transition is :suspend)
 }
 
 // What the readings of the step at `index` were held against.

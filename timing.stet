@@ -12,6 +12,9 @@ import ./forms { has_no_repeats }
 // What a site declares to make its permits timed. Both are in minutes.
 pub data TimeLimits { longest_shift: Int, life: Int }
 
+// Work may go on from `start` up to, but not including, `end`.
+pub data Shift { start: Int, end: Int }
+
 // What the rules need to know of the steps on record, so that no request has to search them.
 pub data Timeline {
   // The first step's time, which the permit's life is counted from.
@@ -21,14 +24,18 @@ pub data Timeline {
   // What `latest` was just after the latest suspension, so backdating one can't let old readings
   // in.
   suspended_at: Int? = none,
+  // The latest shift, for as long as the permit stays active, even if that's past its end.
+  shift: Shift? = none,
 }
 
-internal fn Timeline.after_step(self, at: Int, is_suspension: Bool) -> Timeline {
+// Only a step that leaves the permit active has an `until`.
+internal fn Timeline.after_step(self, at: Int, until: Int?, is_suspension: Bool) -> Timeline {
   latest = max(@latest else at, at)
   Timeline {
     first: @first else at,
     latest,
     suspended_at: if is_suspension { latest } else { @suspended_at },
+    shift: if until is some(end) { Shift { start: at, end } } else { none },
   }
 }
 
