@@ -80,10 +80,17 @@ pub type StageForm<Site: StageForms> =
   | suspended(Site.Suspended)
 
 // `close` carries the closed stage's form, which couldn't be added once the permit was closed.
-pub type Transition<Site: StageForms> = isolate | activate | suspend | resume | close(Site.Closed)
+// `extend` moves the end of a timed permit's shift, and leaves the permit active.
+pub type Transition<Site: StageForms> =
+  | isolate
+  | activate
+  | suspend
+  | resume
+  | close(Site.Closed)
+  | extend
 
 // A transition that happened, and the form that was accepted for it. Only a timed permit's steps
-// have a time, and `until` is the end of the shift, if the step began one.
+// have a time, and `until` is the end of the shift, if the step began or extended one.
 pub data Step<Site: StageForms> {
   transition: Transition<Site>,
   form: StageForm<Site>,
@@ -102,6 +109,7 @@ pub type Unmet =
   | wrong_form(Stage)
   | field(Fault)
   | time(TimeFault)
+  | not_timed
 
 pub data Refusal { unmet: List<Unmet> }
 
@@ -115,7 +123,7 @@ pub type Permit<Site: StageForms> {
   // Every form on record met its rules, and one that started work met those for starting work too.
   claim every index, step in @history {
     step.form.meets_rules_at(
-      starts_work: stage_after(@history, index + 1) is :active,
+      starts_work: step.starts_work(stage_after(@history, index + 1)),
       times: times_of_step(@history, index),
     )
   }
@@ -161,8 +169,8 @@ pub fn Permit.issue() -> Permit<Site> {
 }
 
 // Hands in the current stage's form and moves the permit, or else refuses and changes nothing.
-// A timed permit needs the request's time as `at`, and to start work, the minute that the shift
-// ends as `until`. An untimed one ignores both.
+// A timed permit needs the request's time as `at`, and to start work or extend a shift, the minute
+// that the shift ends as `until`. An untimed one ignores both.
 pub fn Permit.attempt(
   edit self,
   take transition: Transition<Site>,
@@ -183,7 +191,7 @@ pub fn Permit.attempt(
   claim if succeeds {
     match old transition {
       :isolate => @stage is :isolated
-      :activate => @stage is :active
+      :activate | :extend => @stage is :active
       :suspend => @stage is :suspended and @suspended_from == old @stage
       :resume => @stage == old @suspended_from
       :close(_) => @stage is :closed
@@ -239,6 +247,8 @@ pub fn Permit.unmet_rules(
   if Site.time_limits is some(limits) {
     time_faults = @timeline.faults(limits, @purpose(transition), at, until)
     unmet.append(time_faults.map(fault => Unmet.time(fault)))
+  } else if transition is :extend {
+    unmet.push(:not_timed)
   }
 
   times = @request_times(at)
@@ -263,7 +273,7 @@ pub fn Permit.unmet_rules(
 
 // Whether a timed permit is active, and `minute` is in its latest shift. The end isn't part of it.
 pub fn Permit.may_work_at(self, minute: Int) -> Bool {
-  claim result == (@stage is :active and @history.last() is some(step) and step.covers(minute))
+  claim result == (@stage is :active and is_in_last_shift(@history, minute))
 
   _ = is_timed<Site>
   @timeline.shift is some(shift) and shift.start <= minute < shift.end
@@ -297,6 +307,7 @@ pub fn Permit.next_stage(self, transition: Transition<Site>) -> Stage? {
     :suspend if @stage is :issued | :isolated | :active => :suspended
     :resume => @suspended_from
     :close(_) if @stage is not :closed => :closed
+    :extend if @stage is :active => :active
     else => none
   }
 }
@@ -308,6 +319,7 @@ fn Permit.would_start_work(self, transition: Transition<Site>) -> Bool {
 
 fn Permit.purpose(self, transition: Transition<Site>) -> Purpose {
   if @would_start_work(transition) { return :start_work }
+  if transition is :extend { return :extend }
   if transition is :suspend | :close(_) { :stop } else { :other }
 }
 
@@ -350,6 +362,7 @@ Unmet is Shown {
       :wrong_form(stage) => "the form isn't the one for the {stage} stage"
       :field(fault) => "{fault}"
       :time(fault) => "{fault}"
+      :not_timed => "the permit isn't timed"
     }
   }
 }
@@ -384,6 +397,8 @@ pub spec fn Permit.may_take_at(
   is_allowed(transition, @stage)
     and (if Site.time_limits is some(limits) {
       @timeline.allows(limits, purpose_of(transition, @is_start_request(transition)), at, until)
+    } else {
+      transition is not :extend
     })
     and is_form_for(form, @stage)
     and form.meets_rules_at(@is_start_request(transition), @request_times(at))
@@ -411,6 +426,7 @@ pub spec fn Permit.is_unmet_at(
         and closure.has_fault(form_rule(true, times), "closed", fault))
     :time(fault) => Site.time_limits is some(limits)
       and @timeline.has_fault(limits, purpose_of(transition, starts_work), at, until, fault)
+    :not_timed => transition is :extend and Site.time_limits is none
   }
 }
 
@@ -418,7 +434,7 @@ pub spec fn Permit.is_start_request(self, transition: Transition<Site>) -> Bool 
   match transition {
     :activate => true
     :resume => @suspended_from is some(:active)
-    :isolate | :suspend | :close(_) => false
+    :isolate | :suspend | :close(_) | :extend => false
   }
 }
 
@@ -428,6 +444,7 @@ pub spec fn purpose_of<Site: StageForms>(
 ) -> Purpose {
   match transition {
     :suspend | :close(_) => :stop
+    :extend => :extend
     :isolate | :activate | :resume => if starts_work { :start_work } else { :other }
   }
 }
@@ -442,18 +459,21 @@ pub spec fn Permit.step_for(
 ) -> Step<Site> {
   if Site.time_limits is none { return Step { transition, form } }
 
-  Step { transition, form, at, until: if @is_start_request(transition) { until } else { none } }
+  has_end = @is_start_request(transition) or transition is :extend
+  Step { transition, form, at, until: if has_end { until } else { none } }
 }
 
 // Whether it has the times that it should, as a step that followed `before` and led to `stage`.
 pub spec fn Step.is_on_time(self, before: Timeline, stage: Stage) -> Bool {
-  limits = Site.time_limits else return @at is none and @until is none
-  before.allows(limits, purpose_of(@transition, starts_work: stage is :active), @at, @until)
+  limits =
+    Site.time_limits else return @at is none and @until is none and @transition is not :extend
+  before.allows(limits, purpose_of(@transition, @starts_work(stage)), @at, @until)
     and (stage is :active or @until is none)
 }
 
-pub spec fn Step.covers(self, minute: Int) -> Bool {
-  @at is some(start) and @until is some(end) and start <= minute < end
+// Whether it started or resumed work, as a step that led to `stage`.
+pub spec fn Step.starts_work(self, stage: Stage) -> Bool {
+  stage is :active and @transition is not :extend
 }
 
 pub spec fn Step.is_valid_at(self, stage: Stage, times: RequestTimes) -> Bool {
@@ -467,7 +487,7 @@ pub spec fn stage_after<Site: StageForms>(history: [Step<Site>], count: Int) -> 
   step = history.get(count - 1) else return :issued
   match step.transition {
     :isolate => :isolated
-    :activate => :active
+    :activate | :extend => :active
     :suspend => :suspended
     :resume => stage_after(history, count - 2)
     :close(_) => :closed
@@ -480,6 +500,19 @@ pub spec fn timeline_after<Site: StageForms>(history: [Step<Site>], count: Int) 
   before = timeline_after(history, count - 1)
   at = step.at else return before
   before.after_step(at, step.until, step.transition is :suspend)
+}
+
+// The index of the last of a history's first `count` steps that isn't an extension. If those steps
+// leave the permit active, that's the one that began its shift.
+pub spec fn last_move<Site: StageForms>(history: [Step<Site>], count: Int) -> Int {
+  is_extension = history.get(count - 1) is some(step) and step.transition is :extend
+  if is_extension { last_move(history, count - 1) } else { count - 1 }
+}
+
+pub spec fn is_in_last_shift<Site: StageForms>(history: [Step<Site>], minute: Int) -> Bool {
+  history.get(last_move(history, history.size))?.at is some(start)
+    and history.last()?.until is some(end)
+    and start <= minute < end
 }
 
 // What the readings of the step at `index` were held against.
@@ -496,7 +529,7 @@ pub spec fn is_allowed<Site: StageForms>(transition: Transition<Site>, stage: St
   match stage {
     :issued => transition is :isolate | :suspend | :close(_)
     :isolated => transition is :activate | :suspend | :close(_)
-    :active => transition is :suspend | :close(_)
+    :active => transition is :extend | :suspend | :close(_)
     :suspended => transition is :resume | :close(_)
     :closed => false
   }

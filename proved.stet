@@ -111,7 +111,7 @@ pub fn permit_can_always_stop(
   spec is_stop = match transition {
     :suspend => old permit.stage is not :suspended
     :close(closure) => closure.is_area_safe and not is_blank_text(closure.supervisor)
-    :isolate | :activate | :resume => false
+    :isolate | :activate | :resume | :extend => false
   }
 
   claim if is_stop and form.stage() == old permit.stage { succeeds == is_signed_off(form) }

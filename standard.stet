@@ -66,7 +66,8 @@ IsolationForm is Form {
 }
 
 // This form has to be accepted before work can be suspended. So its readings have no bounds, or a
-// gas leak would keep the permit active.
+// gas leak would keep the permit active. Extending a shift takes the same form, so no reading stops
+// that either.
 pub data WorkForm {
   oxygen: Int? = none,
   flammable: Int? = none,

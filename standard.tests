@@ -188,6 +188,21 @@ test "an untimed permit ignores a time and a shift's end, and saves the same his
   expect json.encode(restore(saved_history).history) == saved_history
 }
 
+test "an untimed permit can't be extended, whatever time and end it's given" {
+  var permit = active_permit()
+  (at, until): (Int?, Int?) = (each(none, 1530), each(none, 1570))
+  (supervisor, expected) = each(
+    ("Ana", "the permit isn't timed"),
+    ("", "the permit isn't timed; active.supervisor is missing"),
+  )
+
+  form: StageForm<Standard> = :active(WorkForm { supervisor })
+  preview = Refusal { unmet: permit.unmet_rules(:extend, form, at, until) }
+  expect "{preview}" == expected
+  permit.attempt(:extend, form, at, until) catch refusal { expect refusal == preview }
+  expect permit == active_permit()
+}
+
 test "a saved history that breaks a rule isn't restored" {
   (from, to) = each(
     (`"flammable":0,`, `"flammable":51,`),

@@ -32,7 +32,7 @@ fn outcome(
   edit permit: TimedPermit,
   transition: Transition<TimedStandard>,
   form: TimedForm,
-  at: Int,
+  at: Int?,
   until: Int? = none,
 ) -> Text {
   before = copy permit
@@ -177,6 +177,110 @@ test "a saved timed history isn't restored if a shift ends too late, or a step h
   at = each(1000, 1060, 1780, 11000, 20000, 5)
   expect restore(saved_history.replace(`,"at":` + "{at}", "")) fails Refusal {
     unmet: [:time(:no_time)],
+  }
+}
+
+// A permit that was isolated at 1000, and activated at 1060 until 1540.
+fn working_permit() -> TimedPermit {
+  var permit = isolated_at(1000)
+  expect outcome(edit permit, :activate, isolation(1050), 1060, 1540) == "active"
+  permit
+}
+
+fn extend(edit permit: TimedPermit, at: Int?, until: Int?) -> Text {
+  outcome(edit permit, :extend, :active(work_form), at, until)
+}
+
+test "an extension moves the shift's end, keeps its start and goes on record" {
+  var permit = working_permit()
+  expect extend(edit permit, 1530, 1570) == "active"
+  expect permit.history.size == 3 and permit.shift_end() == 1570
+  expect permit.history[2]
+    == Step { transition: :extend, form: :active(work_form), at: 1530, until: 1570 }
+  expect [1059, 1060, 1540, 1569, 1570].filter(minute => permit.may_work_at(minute))
+    == [1060, 1540, 1569]
+
+  expect extend(edit permit, 1569, 1600) == "active"
+  expect [1059, 1060, 1599, 1600].filter(minute => permit.may_work_at(minute)) == [1060, 1599]
+}
+
+test "an extension can't bring back a shift that's over, or shorten one" {
+  var permit = working_permit()
+  expect extend(edit permit, 1540, 1600) == "the shift is already over"
+  expect extend(edit permit, 1500, 1540) == "the new end isn't later than the present one"
+  expect outcome(edit permit, :extend, :active(WorkForm {}), 1550, 1530)
+    == "the shift is already over; the new end isn't later than the present one; "
+      + "active.supervisor is missing"
+  expect permit.history.size == 2 and permit.shift_end() == 1540
+}
+
+test "an extension needs an end, and a time that's in order" {
+  var permit = working_permit()
+  expect extend(edit permit, 1059, none)
+    == "the time is earlier than a step on record; the shift's end is missing"
+  expect extend(edit permit, none, 1600) == "the time is missing"
+  expect extend(edit permit, 1540, none) == "the shift's end is missing; the shift is already over"
+  expect extend(edit permit, 1060, 1541) == "active"
+}
+
+test "only an active permit can be extended, and asking needs no gas test" {
+  var permit = working_permit()
+  expect outcome(edit permit, :suspend, :active(work_form), 1100) == "suspended"
+  expect outcome(edit permit, :extend, :suspended(bare_suspension), 1110, each(1600, 0, 20000))
+    == "that transition isn't allowed while the permit is suspended"
+
+  expect outcome(edit permit, :close(closure_form), :suspended(bare_suspension), 1100) == "closed"
+  expect outcome(edit permit, :extend, :suspended(bare_suspension), 1110, 1600)
+    == "the permit is closed"
+}
+
+test "an extended shift is still at most 720 minutes, and ends before the permit runs out" {
+  var permit = working_permit()
+  expect extend(edit permit, 1530, 1781) == "the shift is longer than 720 minutes"
+  expect extend(edit permit, 1530, 1780) == "active"
+  expect extend(edit permit, 1779, 1781) == "the shift is longer than 720 minutes"
+  expect outcome(edit permit, :extend, :active(WorkForm {}), 1780, Int.max_value())
+    == "the shift is already over; the shift is longer than 720 minutes; "
+      + "the shift ends after the permit runs out; active.supervisor is missing"
+
+  permit = suspended_at(1780)
+  expect outcome(edit permit, :resume, retest(11000), 11000, 11050) == "active"
+  expect extend(edit permit, 11040, 11081) == "the shift ends after the permit runs out"
+  expect extend(edit permit, 11040, 11080) == "active"
+}
+
+test "no reading on the active form stops an extension" {
+  var permit = working_permit()
+  alarm = WorkForm { ..work_form, oxygen: 0, flammable: 1000 }
+  expect outcome(edit permit, :extend, :active(alarm), 1530, 1570) == "active"
+}
+
+fn twice_extended_permit() -> TimedPermit {
+  var permit = working_permit()
+  expect extend(edit permit, 1500, 1600) == "active"
+  expect outcome(edit permit, :suspend, :active(work_form), 1400) == "suspended"
+  expect outcome(edit permit, :resume, retest(1500), 1510, 1700)
+    == "suspended.gas_test.tested_at isn't later than the suspension"
+  expect outcome(edit permit, :resume, retest(1501), 1510, 1700) == "active"
+  expect extend(edit permit, 1690, 1750) == "active"
+  permit
+}
+
+test "a suspension can't be backdated past an extension, and the next shift has its own start" {
+  permit = twice_extended_permit()
+  expect permit.may_work_at(each(1510, 1749)) and not permit.may_work_at(each(1509, 1750))
+}
+
+test "a saved history with extensions gives the same permit back, unless one came too late" {
+  permit = twice_extended_permit()
+  saved = json.encode(permit.history)
+  expect saved.contains(
+    `{"transition":"extend","form":{"active":{"remarks":"","supervisor":"Ana"}},`
+      + `"at":1500,"until":1600}`
+  )
+  expect restore(saved) == permit
+  expect restore(saved.replace(`"at":1500`, `"at":1540`)) fails Refusal {
+    unmet: [:time(:shift_over)],
   }
 }
 

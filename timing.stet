@@ -28,22 +28,31 @@ pub data Timeline {
   shift: Shift? = none,
 }
 
-// Only a step that leaves the permit active has an `until`.
+// Only a step that leaves the permit active has an `until`. If there's a shift already, that step
+// is an extension, which keeps its start.
 internal fn Timeline.after_step(self, at: Int, until: Int?, is_suspension: Bool) -> Timeline {
   latest = max(@latest else at, at)
   Timeline {
     first: @first else at,
     latest,
     suspended_at: if is_suspension { latest } else { @suspended_at },
-    shift: if until is some(end) { Shift { start: at, end } } else { none },
+    shift: if until is some(end) { Shift { start: @shift?.start else at, end } } else { none },
   }
 }
 
 // What a request is for, as far as these rules go. To stop is to suspend or close.
-pub type Purpose = start_work | stop | other
+pub type Purpose = start_work | stop | other | extend
 
 // `too_long` holds the site's longest shift.
-pub type TimeFault = no_time | out_of_order | no_end | too_short | too_long(Int) | past_life
+pub type TimeFault =
+  | no_time
+  | out_of_order
+  | no_end
+  | too_short
+  | too_long(Int)
+  | past_life
+  | shift_over
+  | not_later
 
 TimeFault is Shown {
   fn text(self) -> Text {
@@ -54,6 +63,8 @@ TimeFault is Shown {
       :too_short => "the shift must end after it starts"
       :too_long(longest) => "the shift is longer than {longest} minutes"
       :past_life => "the shift ends after the permit runs out"
+      :shift_over => "the shift is already over"
+      :not_later => "the new end isn't later than the present one"
     }
   }
 }
@@ -79,17 +90,24 @@ internal fn Timeline.faults(
     found.push(:out_of_order)
   }
 
-  if purpose is not :start_work { return found }
+  if purpose is :stop | :other { return found }
+  if until is none { found.push(:no_end) }
 
-  end = until else {
-    found.push(:no_end)
-    return found
+  // An extended shift is held to the site's limits as a whole, so it's measured from its own start.
+  var shift_start = at
+  if purpose is :extend {
+    shift = @shift else return found
+    if at is some(now) and now >= shift.end { found.push(:shift_over) }
+    if until is some(end) and end <= shift.end { found.push(:not_later) }
+    shift_start = shift.start
+  } else if at is some(start) and until is some(end) and end <= start {
+    found.push(:too_short)
   }
 
   // Two times can be further apart than an Int holds.
-  if at is some(start) {
-    if end <= start { found.push(:too_short) }
-    if i128(end) - start > limits.longest_shift { found.push(:too_long(limits.longest_shift)) }
+  end = until else return found
+  if shift_start is some(start) and i128(end) - start > limits.longest_shift {
+    found.push(:too_long(limits.longest_shift))
   }
 
   if @first is some(first) and i128(end) - first > limits.life { found.push(:past_life) }
@@ -110,11 +128,19 @@ pub spec fn Timeline.allows(
   match purpose {
     :stop => true
     :other => is_in_order
-    :start_work => is_in_order
+    :start_work =>
+      is_in_order and until is some(end) and now < end and @is_within_limits(limits, now, end)
+    // With no shift to extend, it's the transition that's refused.
+    :extend => is_in_order
       and until is some(end)
-      and now < end <= now + limits.longest_shift
-      and if @first is some(first) { end <= first + limits.life }
+      and if @shift is some(shift) {
+        now < shift.end < end and @is_within_limits(limits, shift.start, end)
+      }
   }
+}
+
+pub spec fn Timeline.is_within_limits(self, limits: TimeLimits, start: Int, end: Int) -> Bool {
+  end <= start + limits.longest_shift and if @first is some(first) { end <= first + limits.life }
 }
 
 pub spec fn Timeline.has_fault(
@@ -126,17 +152,22 @@ pub spec fn Timeline.has_fault(
   fault: TimeFault,
 ) -> Bool {
   starts_work = purpose is :start_work
+  extended: Shift? = if purpose is :extend { @shift } else { none }
+  shift_start = if starts_work { at } else { extended?.start }
   match fault {
     :no_time => at is none
     :out_of_order => purpose is not :stop and at is some(now) and now < (@latest else now)
-    :no_end => starts_work and until is none
+    :no_end => purpose is :start_work | :extend and until is none
     :too_short => starts_work and at is some(start) and until is some(end) and end <= start
-    :too_long(longest) => starts_work
-      and longest == limits.longest_shift
-      and at is some(start)
+    :too_long(longest) => longest == limits.longest_shift
+      and shift_start is some(start)
       and until is some(end)
       and end > start + longest
-    :past_life =>
-      starts_work and @first is some(first) and until is some(end) and end > first + limits.life
+    :past_life => (starts_work or extended is not none)
+      and @first is some(first)
+      and until is some(end)
+      and end > first + limits.life
+    :shift_over => extended is some(shift) and at is some(now) and now >= shift.end
+    :not_later => extended is some(shift) and until is some(end) and end <= shift.end
   }
 }
