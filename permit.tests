@@ -85,13 +85,14 @@ test "closing checks the closed stage's form as well as the current one" {
 
 test "a closed permit refuses everything" {
   var permit = permit_after([:suspend, :close(signed())])
-  transition: Transition<Yard> = each(:isolate, :activate, :suspend, :resume, :close(signed()))
+  transition: Transition<Yard> =
+    each(:isolate, :activate, :suspend, :resume, :close(signed()), :extend)
   expect permit.attempt(transition, form_for(each(Stage.all), signed())) fails Refusal {
     unmet: [:already_closed],
   }
 }
 
-type Action = isolate | activate | suspend | resume | close
+type Action = isolate | activate | suspend | resume | close | extend
 
 fn transition_for<Site: StageForms>(action: Action, closure: Site.Closed) -> Transition<Site> {
   match action {
@@ -100,6 +101,7 @@ fn transition_for<Site: StageForms>(action: Action, closure: Site.Closed) -> Tra
     :suspend => :suspend
     :resume => :resume
     :close => :close(closure)
+    :extend => :extend
   }
 }
 
@@ -132,7 +134,7 @@ fn model_next(visited: [Stage], action: Action) -> Stage? {
     (_, :close) => :closed
     (_, :suspend) => :suspended
     (:issued, :isolate) => :isolated
-    (:isolated, :activate) => :active
+    (:isolated, :activate) | (:active, :extend) => :active
     (:suspended, :resume) => visited[visited.size - 2]
     else => none
   }
@@ -157,6 +159,7 @@ test "any series of attempts agrees with a plain model" (attempts: List<Attempt>
       expected.push("that transition isn't allowed while the permit is {stage}")
     }
 
+    if attempt.action is :extend { expected.push("the permit isn't timed") }
     if form_stage == stage {
       expected.append(sheet_faults.map(fault => "{stage}.{fault}"))
     } else {
@@ -242,6 +245,7 @@ test "any series of requests only needs a fire watch to start work" (
     next = model_next(visited, action)
     var expected = List<Unmet>()
     if next is none { expected.push(:not_allowed(stage)) }
+    if action is :extend { expected.push(:not_timed) }
     lacks_watch = not has_fire_watch and stage is :isolated | :suspended
     if lacks_watch and (action is :activate or next is some(:active)) {
       expected.push(:field(Fault { field: "{stage}.has_fire_watch", problem: :missing }))

@@ -111,6 +111,10 @@ test "a shift can be too long for an Int to hold" {
   var permit = isolated_at(Int.min_value())
   expect outcome(edit permit, :activate, Int.min_value(), Int.max_value())
     == "{too_long}; {past_life}"
+
+  expect outcome(edit permit, :activate, Int.min_value(), Int.min_value() + 1) == "active"
+  expect outcome(edit permit, :extend, Int.min_value(), Int.max_value())
+    == "{too_long}; {past_life}"
 }
 
 fn working_minutes(permit: Permit<Yard>) -> List<Int> {
@@ -133,6 +137,25 @@ test "work may only go on while the permit is active, and in its latest shift" {
 
   expect outcome(edit permit, :close(Sheet {}), 31, 40) == "closed"
   expect working_minutes(permit) == [] and permit.shift_end() is none
+}
+
+test "a form's ages apply to an extension, and go by its own time" {
+  var permit = isolated_at(10)
+  expect outcome(edit permit, :activate, 10, 30) == "active"
+  unmet = permit.unmet_rules(:extend, :active(Sheet { read_at: 14 }), 20, 40)
+  expect unmet.map(rule => "{rule}") == ["active.read_at is more than 5 minutes old"]
+  expect permit.unmet_rules(:extend, :active(Sheet { read_at: 15 }), 20, 40) == []
+}
+
+test "a shift can be extended minute by minute, but only up to the site's longest" {
+  var permit = isolated_at(10)
+  expect outcome(edit permit, :activate, 10, 11) == "active"
+  for minute in 10..69 {
+    expect outcome(edit permit, :extend, minute, minute + 2) == "active"
+  }
+
+  expect outcome(edit permit, :extend, 69, 71) == too_long
+  expect working_minutes(permit) == List.filled_by(60, minute => 10 + minute)
 }
 
 data Samples { sampled_at: List<Int> = [] }
@@ -164,7 +187,7 @@ test "a site's own limits and ages are the ones that are listed" {
   expect permit.stage == :active
 }
 
-type Action = isolate | activate | suspend | resume | close
+type Action = isolate | activate | suspend | resume | close | extend
 
 // Each time is drawn as an offset, so that many requests land on or beside a limit.
 type Pick = Int where 0 <= it <= 15
@@ -195,6 +218,7 @@ fn model_time_faults(
     faults.push("the time is earlier than a step on record")
   }
 
+  if action is :extend { return faults + model_extension_faults(history, at, until) }
   if not starts_work { return faults }
 
   end = until else return faults + ["the shift's end is missing"]
@@ -202,6 +226,26 @@ fn model_time_faults(
   if at is some(start) and end > start + 60 { faults.push(too_long) }
   if history.first() is some(step) and end > time_of(step) + 90 { faults.push(past_life) }
   faults
+}
+
+fn model_extension_faults(history: [Step<Yard>], at: Int?, until: Int?) -> List<Text> {
+  var faults = List<Text>()
+  if until is none { faults.push("the shift's end is missing") }
+  (start, end) = model_shift(history) else return faults
+  if at is some(now) and end <= now { faults.push("the shift is already over") }
+
+  new_end = until else return faults
+  if end >= new_end { faults.push("the new end isn't later than the present one") }
+  if new_end > start + 60 { faults.push(too_long) }
+  if new_end > time_of(history[0]) + 90 { faults.push(past_life) }
+  faults
+}
+
+// Returns the start and end of an active permit's shift.
+fn model_shift(history: [Step<Yard>]) -> (Int, Int)? {
+  end = try history.last()?.until
+  began = try history.last_where(step => step.transition is :activate | :resume)
+  (time_of(began), end)
 }
 
 fn model_age_faults(history: [Step<Yard>], stage: Stage, sheet: Sheet, at: Int?) -> List<Text> {
@@ -221,13 +265,17 @@ fn model_age_faults(history: [Step<Yard>], stage: Stage, sheet: Sheet, at: Int?)
 fn time_of(step: Step<Yard>) -> Int { step.at else panic("a timed step has a time") }
 
 test "any series of timed requests agrees with a plain model" (requests: List<Request>) {
-  var permit = Permit<Yard>.issue(), clock = 0
+  var permit = Permit<Yard>.issue(), clock = 0, shift = (0, 0)
   for request in requests {
     // Many requests have to be for the next stage, or few permits would get far.
     action: Action = match permit.stage {
       :issued if request.is_helped => :isolate
       :isolated if request.is_helped => :activate
-      :active if request.is_helped => :suspend
+      :active if request.is_helped => if request.action is :suspend | :close {
+        :suspend
+      } else {
+        :extend
+      }
       :suspended if request.is_helped => :resume
       else => request.action
     }
@@ -243,6 +291,7 @@ test "any series of timed requests agrees with a plain model" (requests: List<Re
       :suspend => :suspend
       :resume => :resume
       :close => :close(closure)
+      :extend => :extend
     }
 
     // permit.tests has the model of which transitions are allowed.
@@ -252,7 +301,7 @@ test "any series of timed requests agrees with a plain model" (requests: List<Re
       expected.push("that transition isn't allowed while the permit is {permit.stage}")
     }
 
-    starts_work = action is :activate or next is some(:active)
+    starts_work = action is :activate or (action is :resume and next is some(:active))
     expected.append(model_time_faults(permit.history, action, starts_work, at, until))
     expected.append(model_age_faults(permit.history, permit.stage, sheet, at))
     if action is :close {
@@ -267,8 +316,13 @@ test "any series of timed requests agrees with a plain model" (requests: List<Re
 
     permit.attempt(transition, form, at, until)
     clock = now
-    shift = if starts_work and until is some(end) { (now, end) } else { (0, 0) }
-    for minute in now - 10..now + 70 {
+    shift = match until {
+      some(end) if starts_work => (now, end)
+      some(end) if action is :extend => (shift.0, end)
+      else => (0, 0)
+    }
+
+    for minute in now - 70..now + 70 {
       expect permit.may_work_at(minute) == (shift.0 <= minute < shift.1)
     }
   }
