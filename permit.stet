@@ -141,6 +141,12 @@ pub type Permit<Site: StageForms> {
     step.is_on_time(timeline_after(@history, index), stage_after(@history, index + 1))
   }
 
+  // An active permit's shift starts at the step that began it, whatever extensions followed.
+  claim if @timeline.shift is some(shift) {
+    began = last_move(@history, @history.size)
+    @history.get(began)?.at == shift.start and stage_after(@history, began + 1) is :active
+  }
+
   // Work never starts, or stands ready to resume, without an isolation that met all of its rules.
   claim if @stage is :active or @suspended_from is some(:active) {
     any index, step in @history {
@@ -505,6 +511,11 @@ pub spec fn timeline_after<Site: StageForms>(history: [Step<Site>], count: Int) 
 // The index of the last of a history's first `count` steps that isn't an extension. If those steps
 // leave the permit active, that's the one that began its shift.
 pub spec fn last_move<Site: StageForms>(history: [Step<Site>], count: Int) -> Int {
+  claim result < count
+  claim every index, step in history {
+    if result <= index < count { (step.transition is :extend) == (index > result) }
+  }
+
   is_extension = history.get(count - 1) is some(step) and step.transition is :extend
   if is_extension { last_move(history, count - 1) } else { count - 1 }
 }

@@ -6,7 +6,9 @@ must be proved
 
 import json
 import ./forms { Form, RequestTimes, find_faults, is_blank_text, optional, required }
-import ./permit { Permit, StageForm, StageForms, Step, Transition, stage_after, timeline_after }
+import ./permit {
+  Permit, StageForm, StageForms, Step, Transition, last_move, stage_after, timeline_after,
+}
 import ./standard { Standard }
 import ./timed { TimedStandard }
 import ./timing { TimeLimits }

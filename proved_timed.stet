@@ -4,16 +4,20 @@
 part of proved
 
 // Nobody works outside a proper shift, or on a gas test that was stale when the shift began.
+// However often it was extended, the whole shift is one that could have been asked for at its
+// start.
 pub proof fn timed_work_is_safe(permit: Permit<TimedStandard>, minute: Int) {
+  spec began = last_move(permit.history, permit.history.size)
   claim if permit.may_work_at(minute) {
     permit.stage is :active
-      and permit.history.last() is some(step)
+      and permit.history.get(began) is some(step)
       and step.at is some(start)
-      and step.until is some(end)
+      and permit.history.last()?.until is some(end)
       and start <= minute < end
-      and is_safe_start(permit.history, permit.history.size - 1, step.form, start, end)
+      and is_safe_start(permit.history, began, step.form, start, end)
   }
 
+  timeline_sums_up(permit.history, began)
   timeline_sums_up(permit.history, permit.history.size - 1)
 }
 
@@ -42,6 +46,60 @@ pub fn timed_work_starts_if_safe(
 
   proof timeline_sums_up(permit.history, permit.history.size)
   permit.attempt(transition, form, start, end)
+}
+
+// An extension never shortens a shift, moves its start, or brings back one that's over.
+pub fn extending_only_adds_to_the_end(
+  edit permit: Permit<TimedStandard>,
+  form: StageForm<TimedStandard>,
+  at: Int?,
+  until: Int?,
+) {
+  claim if succeeds { at is some(now) and (old permit).may_work_at(now) }
+  claim if succeeds {
+    (old permit).shift_end() is some(old_end)
+      and until is some(end)
+      and end > old_end
+      and permit.shift_end() == end
+      and every minute: Int {
+        permit.may_work_at(minute) == ((old permit).may_work_at(minute) or old_end <= minute < end)
+      }
+  }
+
+  // The shift began at a step on record, so a request that's in order isn't before its start.
+  prove if permit.timeline.shift is some(shift) {
+    permit.timeline.latest is some(latest) and shift.start <= latest
+  } by {
+    timeline_sums_up(permit.history, permit.history.size)
+    prove permit.timeline.latest is some(latest)
+      and is_not_before(permit.history, permit.history.size, latest)
+  }
+
+  permit.attempt(:extend, form, at, until)
+}
+
+// A shift that's still going can be extended up to the site's limits. That takes a supervisor's
+// name, but no gas test, and no reading stops it.
+pub fn shift_extends_within_limits(
+  edit permit: Permit<TimedStandard>,
+  form: standard.WorkForm,
+  at: Int,
+  end: Int,
+) {
+  spec steps = old permit.history
+  claim succeeds
+    == (old permit.stage is :active
+      and not is_blank_text(form.supervisor)
+      and is_not_before(steps, steps.size, at)
+      and steps.last()?.until is some(old_end)
+      and at < old_end < end
+      and steps.get(last_move(steps, steps.size))?.at is some(start)
+      and end <= start + 720
+      and steps.get(0)?.at is some(first)
+      and end <= first + 10080)
+
+  proof timeline_sums_up(permit.history, permit.history.size)
+  permit.attempt(:extend, :active(form), at, end)
 }
 
 // Whether a shift may follow the first `count` steps of a history, on this form.
@@ -243,19 +301,20 @@ pub fn sampling_gates_a_permit(
 }
 
 pub proof fn sampled_work_is_safe(permit: Permit<Sampling>, minute: Int) {
+  spec began = last_move(permit.history, permit.history.size)
   claim if permit.may_work_at(minute) {
-    permit.history.last() is some(step)
+    permit.history.get(began) is some(step)
       and step.at is some(start)
-      and step.until is some(end)
+      and permit.history.last()?.until is some(end)
       and start <= minute < end <= start + 60
       and permit.history[0].at is some(first)
       and end <= first + 90
       and step.form is :isolated(readings) | :suspended(readings)
       and every at in readings.sampled_at {
-        start - 5 <= at <= start
-          and is_after_suspensions(permit.history, permit.history.size - 1, at)
+        start - 5 <= at <= start and is_after_suspensions(permit.history, began, at)
       }
   }
 
+  timeline_sums_up(permit.history, began)
   timeline_sums_up(permit.history, permit.history.size - 1)
 }
