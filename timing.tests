@@ -187,6 +187,29 @@ test "a site's own limits and ages are the ones that are listed" {
   expect permit.stage == :active
 }
 
+data Vigil {}
+
+Vigil is StageForms {
+  Issued = Sheet
+  Isolated = Sheet
+  Active = Sheet
+  Suspended = Sheet
+  Closed = Sheet
+  time_limits = TimeLimits { longest_shift: 1_000_000, life: 1_000_000 }
+}
+
+test "many extensions don't slow down a request, or asking whether work may go on" {
+  var permit = Permit<Vigil>.issue()
+  permit.attempt(:isolate, :issued(Sheet {}), at: 0)
+  permit.attempt(:activate, :isolated(Sheet {}), at: 0, until: 1)
+  for minute in 0..200_000 {
+    permit.attempt(:extend, :active(Sheet {}), at: minute, until: minute + 2)
+    expect permit.may_work_at(0)
+  }
+
+  expect permit.shift_end() == 200_001
+}
+
 type Action = isolate | activate | suspend | resume | close | extend
 
 // Each time is drawn as an offset, so that many requests land on or beside a limit.
