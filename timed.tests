@@ -1,4 +1,5 @@
 import json
+import ./forms { Fault }
 import ./permit { Permit, Refusal, StageForm, Step, Transition }
 
 type TimedPermit = Permit<TimedStandard>
@@ -249,10 +250,55 @@ test "an extended shift is still at most 720 minutes, and ends before the permit
   expect extend(edit permit, 11040, 11080) == "active"
 }
 
-test "no reading on the active form stops an extension" {
+fn readings(oxygen: Int?, flammable: Int?) -> TimedForm {
+  :active(WorkForm { ..work_form, oxygen, flammable })
+}
+
+test "a gas leak stops an extension, but not suspending or closing" {
   var permit = working_permit()
-  alarm = WorkForm { ..work_form, oxygen: 0, flammable: 1000 }
-  expect outcome(edit permit, :extend, :active(alarm), 1530, 1570) == "active"
+  leak = readings(120, 900)
+  expect outcome(edit permit, :extend, leak, 1530, 1780)
+    == "active.oxygen is 120, but must be at least 195; "
+      + "active.flammable is 900, but must be at most 50"
+  expect permit.history.size == 2 and not permit.may_work_at(1540)
+
+  (stop, stage): (Transition<TimedStandard>, Text) =
+    each((:suspend, "suspended"), (:close(closure_form), "closed"))
+  expect outcome(edit permit, stop, leak, 1531) == stage
+  expect permit.history[2].form == leak
+  expect restore(json.encode(permit.history)) == permit
+}
+
+test "an extension needs no readings, but each one that's given has to be within the gas limits" {
+  var permit = working_permit()
+  (oxygen, flammable, expected): (Int?, Int?, Text) = each(
+    (195, 50, "active"),
+    (235, none, "active"),
+    (none, 0, "active"),
+    (none, none, "active"),
+    (194, none, "active.oxygen is 194, but must be at least 195"),
+    (236, none, "active.oxygen is 236, but must be at most 235"),
+    (none, -1, "active.flammable is -1, but must be at least 0"),
+  )
+
+  expect outcome(edit permit, :extend, readings(oxygen, flammable), 1530, 1600) == expected
+}
+
+test "a bad reading is listed in its place, even if the extension is refused anyway" {
+  var permit = working_permit()
+  expect outcome(edit permit, :extend, :active(WorkForm { flammable: 51 }), 1540, 1600)
+    == "the shift is already over; active.flammable is 51, but must be at most 50; "
+      + "active.supervisor is missing"
+}
+
+test "a saved history isn't restored if it was extended on a bad reading" {
+  var permit = working_permit()
+  expect outcome(edit permit, :extend, readings(195, 50), 1530, 1600) == "active"
+  saved = json.encode(permit.history)
+  expect restore(saved) == permit
+  expect restore(saved.replace(`"flammable":50`, `"flammable":51`)) fails Refusal {
+    unmet: [:field(Fault { field: "active.flammable", problem: :too_high(51, 50) })],
+  }
 }
 
 fn twice_extended_permit() -> TimedPermit {
