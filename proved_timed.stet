@@ -78,8 +78,22 @@ pub fn extending_only_adds_to_the_end(
   permit.attempt(:extend, form, at, until)
 }
 
+// No permit has a step on record that let work go on in air that its active form showed to be bad.
+pub proof fn work_never_goes_on_in_bad_air(permit: Permit<TimedStandard>) {
+  claim every index, step in permit.history {
+    if step.form is :active(work) and stage_after(permit.history, index + 1) is :active {
+      shows_no_bad_air(work)
+    }
+  }
+}
+
+spec fn shows_no_bad_air(form: standard.WorkForm) -> Bool {
+  (if form.oxygen is some(oxygen) { 195 <= oxygen <= 235 })
+    and if form.flammable is some(flammable) { 0 <= flammable <= 50 }
+}
+
 // A shift that's still going can be extended up to the site's limits. That takes a supervisor's
-// name, but no gas test, and no reading stops it.
+// name and no bad reading, but doesn't take a gas test.
 pub fn shift_extends_within_limits(
   edit permit: Permit<TimedStandard>,
   form: standard.WorkForm,
@@ -90,6 +104,7 @@ pub fn shift_extends_within_limits(
   claim succeeds
     == (old permit.stage is :active
       and not is_blank_text(form.supervisor)
+      and shows_no_bad_air(form)
       and is_not_before(steps, steps.size, at)
       and steps.last()?.until is some(old_end)
       and at < old_end < end
