@@ -1,7 +1,7 @@
 # Notes
 
 ## Open questions
-1. **May an extension take a shift past the site's limits?** The ticket's refusals don't mention the longest shift or the permit's life, so repeated extensions could keep work going for ever on one gas test. That would break rule 9, so we refuse an extension that ends more than the longest shift after the shift's start, or after the permit runs out. A standard shift that's already 720 minutes long can't be extended at all, and still takes a suspension and a new gas test. If overruns should be allowed beyond that, say by how much.
+None.
 
 ## Rules that always hold
 1. A permit never moves while a rule on its current stage's form is unmet, if that rule applies to my request. Work never starts or resumes unless every rule on the form is met, including those for starting work.
@@ -27,7 +27,8 @@
 - A request to activate is checked against the rules for starting work, and those for its shift, even where activating isn't allowed. A permit with no steps yet has no time at which it runs out.
 - A request that gives no time to a timed permit is refused with "the time is missing", even one to suspend or close. The rules that don't need its time are still listed.
 - I can extend an active timed permit's shift, more than once, by handing in the active stage's form with a time and a later end. It goes on record as a step, and the permit stays active.
-- An extension doesn't start work, so the rules for starting work don't apply, even where extending isn't allowed. The form's other rules do, including its ages.
+- An extension doesn't start work, so the rules for starting work don't apply, even where extending isn't allowed. The form's other rules do, including its ages and those that are only for extending.
+- An untimed site's active form can have a rule for extending, though it never guards anything there. A rule that's both for starting work and for extending stops the build on any stage's form.
 - An extension's refusal lists the site's limits after the other faults in its time and shift, in the same words as for activating, and only if the permit is active.
 - A shift's end on a request that doesn't start work or extend a shift is ignored, and doesn't go on record. The same goes for any time or end that's given to an untimed permit, which can't be extended.
 - Asking an untimed permit whether work may go on stops the build.
@@ -42,3 +43,4 @@ The owner has settled these:
 - It's for the site to keep a closed permit from being replaced by an earlier state. A copy from before the closure, or a history without its last step, gives an open permit, and the package can't tell.
 - A required list or optional can't default to a blank section that asks for nothing, as in `rows: List<Remarks> = [Remarks {}]`. That stops the build.
 - A suspension with a mistyped time can't be corrected. If it's dated at or past the end of the permit's life, work can never resume, so I close that permit and issue another.
+- An extension stays within the site's limits. It can't end more than the longest shift after the shift's start, or after the permit runs out.

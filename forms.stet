@@ -16,11 +16,14 @@ import unicode
 
 part proofs/forms
 
-// What a request holds a reading's time against. With neither, ages aren't checked.
+// Where a request stands in its permit's time. With neither time, ages aren't checked.
 pub data RequestTimes {
   now: Int? = none,
   // If the permit has been suspended, the greatest time on record as of its latest suspension.
   suspended_at: Int? = none,
+  // Whether it asks to extend the shift. A form that's checked on its own has no request to say, so
+  // its rules for extending apply whenever those for starting work do.
+  extends_shift: Bool? = none,
 }
 
 // What a form asks of one field. Both bounds are inclusive, and so is `max_age`.
@@ -30,6 +33,7 @@ pub data Rule {
   high: Int? = none,
   max_age: Int? = none,
   is_for_starting_work: Bool = false,
+  is_for_extending: Bool = false,
   // Whether the request that's being checked would start work. A form doesn't declare this, but
   // hands it down with each field's rule, so it also passes through a `faults` that a site wrote.
   starts_work: Bool = true,
@@ -43,6 +47,7 @@ pub const optional: Rule = Rule { is_required: false }
 claim required.is_required and required.low is none and required.high is none
 claim not optional.is_required and optional.low is none and optional.high is none
 claim not required.is_for_starting_work and not optional.is_for_starting_work
+claim not required.is_for_extending and not optional.is_for_extending
 claim required.max_age is none and optional.max_age is none
 
 // Each of these sets just what it names, and leaves the rest of the rule alone.
@@ -50,6 +55,7 @@ claim required.max_age is none and optional.max_age is none
 pub fn Rule.at_least(self, low: Int) -> Rule {
   claim result.is_required == @is_required and result.low == low and result.high == @high
   claim result.is_for_starting_work == @is_for_starting_work and result.max_age == @max_age
+  claim result.is_for_extending == @is_for_extending
 
   Rule { ..self, low }
 }
@@ -57,6 +63,7 @@ pub fn Rule.at_least(self, low: Int) -> Rule {
 pub fn Rule.at_most(self, high: Int) -> Rule {
   claim result.is_required == @is_required and result.low == @low and result.high == high
   claim result.is_for_starting_work == @is_for_starting_work and result.max_age == @max_age
+  claim result.is_for_extending == @is_for_extending
 
   Rule { ..self, high }
 }
@@ -64,6 +71,7 @@ pub fn Rule.at_most(self, high: Int) -> Rule {
 pub fn Rule.between(self, low: Int, high: Int) -> Rule {
   claim result.is_required == @is_required and result.low == low and result.high == high
   claim result.is_for_starting_work == @is_for_starting_work and result.max_age == @max_age
+  claim result.is_for_extending == @is_for_extending
 
   Rule { ..self, low, high }
 }
@@ -73,6 +81,7 @@ pub fn Rule.between(self, low: Int, high: Int) -> Rule {
 pub fn Rule.no_older_than(self, minutes: Int) -> Rule {
   claim result.is_required == @is_required and result.low == @low and result.high == @high
   claim result.is_for_starting_work == @is_for_starting_work and result.max_age == minutes
+  claim result.is_for_extending == @is_for_extending
 
   Rule { ..self, max_age: minutes }
 }
@@ -81,8 +90,18 @@ pub fn Rule.no_older_than(self, minutes: Int) -> Rule {
 pub fn Rule.for_starting_work(self) -> Rule {
   claim result.is_required == @is_required and result.low == @low and result.high == @high
   claim result.is_for_starting_work and result.max_age == @max_age
+  claim result.is_for_extending == @is_for_extending
 
   Rule { ..self, is_for_starting_work: true }
+}
+
+// The field, and everything inside it, is only checked for a request to extend a shift.
+pub fn Rule.for_extending(self) -> Rule {
+  claim result.is_required == @is_required and result.low == @low and result.high == @high
+  claim result.is_for_starting_work == @is_for_starting_work and result.max_age == @max_age
+  claim result.is_for_extending
+
+  Rule { ..self, is_for_extending: true }
 }
 
 // The rule that a whole form is checked by.
@@ -96,7 +115,10 @@ fn Rule.for_part(self, declared: Rule?) -> Rule {
   Rule { ..(declared else required), starts_work: @starts_work, times: @times }
 }
 
-fn Rule.applies(self) -> Bool { @starts_work or not @is_for_starting_work }
+fn Rule.applies(self) -> Bool {
+  extends_shift = @times.extends_shift else @starts_work
+  (@starts_work or not @is_for_starting_work) and (extends_shift or not @is_for_extending)
+}
 
 pub type Problem =
   | missing
@@ -126,11 +148,12 @@ Fault is Shown {
 pub type Flaw = answers(field: Text, blank: Text) | out_of_bounds(Fault)
 
 // The kinds of rule that not every stage or site can use.
-pub type RuleKind = starting_work | age
+pub type RuleKind = starting_work | extending | age
 
 fn Rule.is_of_kind(self, kind: RuleKind) -> Bool {
   match kind {
     :starting_work => @is_for_starting_work
+    :extending => @is_for_extending
     :age => @max_age is not none
   }
 }
@@ -185,8 +208,8 @@ pub trait Form reads, builds {
 }
 
 // Lists every rule that a form doesn't meet, in the order of its fields. Each path starts with
-// `name`. The rules for starting work are left out if `starts_work` is false. Ages are left
-// unchecked without a request's `times`.
+// `name`. The rules for starting work are left out if `starts_work` is false. So are those for
+// extending, unless a request's `times` say otherwise. Without those, ages are left unchecked.
 pub fn find_faults(
   form: any Form,
   name: Str,

@@ -199,6 +199,28 @@ test "a rule for starting work can be at any depth, inside fields that are alway
     == ["form.first is missing", "form.others is missing"]
 }
 
+data Round { air: Air = Air {}, samples: List<Air> = [], h2s: Int? = none, signer: Text = "" }
+
+Round is Form {
+  air as required.for_extending()
+  samples as required.for_extending()
+  h2s as optional.for_extending().at_most(10)
+}
+
+test "a rule for extending covers all that's inside its field, and is checked by default" {
+  form: (Round?, Text) = (Round { samples: [Air { oxygen: 0 }], h2s: 11 }, "Ana")
+  expect messages(form) == [
+    "form.0.air.oxygen is missing",
+    "form.0.samples[0].oxygen is 0, but must be at least 195",
+    "form.0.h2s is 11, but must be at most 10",
+    "form.0.signer is missing",
+  ]
+
+  expect messages_unless_starting(form) == ["form.0.signer is missing"]
+  expect find_faults(form, "form", false, RequestTimes { extends_shift: true }).size == 4
+  expect find_faults(form, "form", true, RequestTimes { extends_shift: false }).size == 1
+}
+
 data Samples { taken_at: Int? = none, retaken_at: List<Int> = [], count: Int? = none }
 
 Samples is Form {

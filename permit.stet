@@ -31,6 +31,10 @@ pub trait StageForms {
   internal const has_usable_forms: Bool = check_no_starting_rule<Self.Issued>(:issued)
     and check_no_starting_rule<Self.Active>(:active)
     and check_no_starting_rule<Self.Closed>(:closed)
+    and check_no_extending_rule<Self.Issued>(:issued)
+    and check_no_extending_rule<Self.Isolated>(:isolated)
+    and check_no_extending_rule<Self.Suspended>(:suspended)
+    and check_no_extending_rule<Self.Closed>(:closed)
     and if Self.time_limits is some(limits) {
       check_time_limits(limits)
     } else {
@@ -69,6 +73,17 @@ fn check_no_starting_rule<F: Form>(stage: Stage) -> Bool {
   fail Refused {
     message: "`{field}` has a rule for starting work, but the {stage} stage's form never starts "
       + "work. Remove `for_starting_work()`, or move the field to the isolated or suspended form.",
+  }
+}
+
+// The same for a rule for extending. An untimed site's active form may have one, so that it can be
+// the form that timed sites use.
+fn check_no_extending_rule<F: Form>(stage: Stage) -> Bool {
+  var seen = List<Text>()
+  field = F.find_field(:extending, stage.name, edit seen) else return true
+  fail Refused {
+    message: "`{field}` has a rule for extending, but the {stage} stage's form never extends a "
+      + "shift. Remove `for_extending()`, or move the field to the active form.",
   }
 }
 
@@ -120,7 +135,7 @@ pub type Permit<Site: StageForms> {
   // A private field here would keep sites from comparing permits.
   pub readonly timeline: Timeline,
 }
-  // Every form on record met its rules, and one that started work met those for starting work too.
+  // Every form on record met its rules, and those for starting work or extending if it did that.
   claim every index, step in @history {
     step.form.meets_rules_at(
       starts_work: step.starts_work(stage_after(@history, index + 1)),
@@ -206,7 +221,10 @@ pub fn Permit.attempt(
 
   // However it's asked for, work never starts or resumes on a form that breaks any rule.
   claim if @stage is :active and old @stage is not :active {
-    (old form).meets_rules_at(starts_work: true, times: (old self).request_times(at))
+    (old form).meets_rules_at(
+      starts_work: true,
+      times: (old self).request_times(old transition, at),
+    )
   }
 
   // No transition gets a suspended permit to any other open stage.
@@ -257,7 +275,7 @@ pub fn Permit.unmet_rules(
     unmet.push(:not_timed)
   }
 
-  times = @request_times(at)
+  times = @request_times(transition, at)
   if form.stage() == @stage {
     unmet.append(as_unmet(form.faults(@would_start_work(transition), times)))
   } else {
@@ -329,10 +347,11 @@ fn Permit.purpose(self, transition: Transition<Site>) -> Purpose {
   if transition is :suspend | :close(_) { :stop } else { :other }
 }
 
-fn Permit.request_times(self, at: Int?) -> RequestTimes {
-  if Site.time_limits is none { return RequestTimes {} }
+fn Permit.request_times(self, transition: Transition<Site>, at: Int?) -> RequestTimes {
+  extends_shift = transition is :extend
+  if Site.time_limits is none { return RequestTimes { extends_shift } }
 
-  RequestTimes { now: at, suspended_at: @timeline.suspended_at }
+  RequestTimes { now: at, suspended_at: @timeline.suspended_at, extends_shift }
 }
 
 pub fn StageForm.stage(self) -> Stage {
@@ -407,8 +426,10 @@ pub spec fn Permit.may_take_at(
       transition is not :extend
     })
     and is_form_for(form, @stage)
-    and form.meets_rules_at(@is_start_request(transition), @request_times(at))
-    and if transition is :close(closure) { closure.meets(form_rule(true, @request_times(at))) }
+    and form.meets_rules_at(@is_start_request(transition), @request_times(transition, at))
+    and if transition is :close(closure) {
+      closure.meets(form_rule(true, @request_times(transition, at)))
+    }
 }
 
 pub spec fn Permit.is_unmet_at(
@@ -422,7 +443,7 @@ pub spec fn Permit.is_unmet_at(
   if @stage is :closed { return rule is :already_closed }
 
   starts_work = @is_start_request(transition)
-  times = @request_times(at)
+  times = @request_times(transition, at)
   match rule {
     :already_closed => false
     :not_allowed(stage) => stage == @stage and not is_allowed(transition, stage)
@@ -528,11 +549,14 @@ pub spec fn is_in_last_shift<Site: StageForms>(history: [Step<Site>], minute: In
 
 // What the readings of the step at `index` were held against.
 pub spec fn times_of_step<Site: StageForms>(history: [Step<Site>], index: Int) -> RequestTimes {
-  if Site.time_limits is none { return RequestTimes {} }
+  step = history.get(index) else return RequestTimes {}
+  extends_shift = step.transition is :extend
+  if Site.time_limits is none { return RequestTimes { extends_shift } }
 
   RequestTimes {
-    now: history.get(index)?.at,
+    now: step.at,
     suspended_at: timeline_after(history, index).suspended_at,
+    extends_shift,
   }
 }
 
@@ -556,7 +580,7 @@ pub spec fn is_form_for<Site: StageForms>(form: StageForm<Site>, stage: Stage) -
   }
 }
 
-// Whether it meets all of its rules, including those for starting work, but apart from ages.
+// Whether it meets all of its rules, including those for starting work or extending, but not ages.
 pub spec fn StageForm.is_complete(self) -> Bool { @meets_rules(starts_work: true) }
 
 pub spec fn StageForm.meets_rules(self, starts_work: Bool) -> Bool {

@@ -187,6 +187,48 @@ test "a site's own limits and ages are the ones that are listed" {
   expect permit.stage == :active
 }
 
+data Round { supervisor: Text = "", h2s: Int? = none }
+Round is Form { h2s as required.at_most(10).for_extending() }
+
+data Sewer {}
+
+Sewer is StageForms {
+  Issued = Sheet
+  Isolated = Sheet
+  Active = Round
+  Suspended = Sheet
+  Closed = Sheet
+  time_limits = TimeLimits { longest_shift: 720, life: 10080 }
+}
+
+test "a site's own rule for extending is listed for that request, and for no other" {
+  var permit = Permit<Sewer>.issue()
+  permit.attempt(:isolate, :issued(Sheet {}), at: 1000)
+  permit.attempt(:activate, :isolated(Sheet {}), at: 1060, until: 1540)
+
+  (h2s, if_extending): (Int?, Text) = each(
+    (none, "active.h2s is missing"),
+    (11, "active.h2s is 11, but must be at most 10"),
+    (10, ""),
+  )
+  transition: Transition<Sewer> =
+    each(:extend, :suspend, :close(Sheet {}), :isolate, :activate, :resume)
+  expected = match transition {
+    :extend => if_extending
+    :suspend | :close(_) => ""
+    :isolate | :activate | :resume => "that transition isn't allowed while the permit is active"
+  }
+
+  form: StageForm<Sewer> = :active(Round { supervisor: "Ana", h2s })
+  preview = Refusal { unmet: permit.unmet_rules(transition, form, at: 1530, until: 1600) }
+  expect "{preview}" == expected
+  permit.attempt(transition, form, at: 1530, until: 1600) catch refusal {
+    expect refusal == preview
+  }
+
+  expect permit.history.size == if expected.is_empty() { 3 } else { 2 }
+}
+
 data Vigil {}
 
 Vigil is StageForms {

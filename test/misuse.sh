@@ -310,6 +310,32 @@ data Book {
   last: Page<(Text, Watch)>? = none,
 }"
 
+# A rule for extending can only be on the active form, however deep it is.
+round='data Round { supervisor: Text = "", h2s: Int? = none }
+Round is Form { h2s as required.at_most(10).for_extending() }'
+
+for stage in Issued Isolated Suspended Closed; do
+  name=$(echo "$stage" | tr A-Z a-z)
+  refuses "\`$name.h2s\` has a rule for extending, but the $name stage's form never" Round "$round"
+done
+
+stage=Issued
+refuses '`issued.entry[0].1.h2s` has a rule for extending' \
+  Sheet "$(sheet 'List<(Text, Round?)>? = none' optional)
+$round"
+
+stage=Active
+accepts Round "$round"
+refuses "$unanswered" Sheet "$(sheet 'Int? = 0' 'required.for_extending()')"
+refuses "$out_of_bounds" Sheet "$(sheet 'Int = 0' 'optional.at_least(1).for_extending()')"
+
+# No request both starts work and extends a shift, so no form can have a rule that's for both.
+both=$(sheet 'Int? = none' 'required.for_starting_work().for_extending()')
+refuses '`active.entry` has a rule for starting work' Sheet "$both"
+stage=Isolated
+refuses '`isolated.entry` has a rule for extending' Sheet "$both"
+stage=Issued
+
 # A site's own form needs no line for JSON, and if it never saves a history, JSON needn't be able to
 # write the form at all.
 accepts Sheet "import json
