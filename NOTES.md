@@ -14,6 +14,7 @@ None.
 8. No form's default ever answers a required field.
 9. A timed permit only allows work during a shift that's within the site's limits, and that began on readings fresh enough for their rules. That goes for an extended shift too.
 10. An extension never shortens a shift, moves its start, or brings back one that's over.
+11. A shift is never extended on a standard form whose readings are outside the gas limits.
 
 ## Other rules
 - A form is handed in with each attempt, so a permit that returns to a stage needs that stage's form again.

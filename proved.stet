@@ -72,7 +72,7 @@ spec fn is_filled_in(form: StageForm<Standard>) -> Bool {
       and is_safe(isolation.gas_test)
       and not is_blank_text(isolation.gas_test.tested_by)
       and not is_blank_text(isolation.supervisor)
-    :active(work) => not is_blank_text(work.supervisor)
+    :active(work) => shows_no_bad_air(work) and not is_blank_text(work.supervisor)
     :suspended(suspension) => not is_blank_text(suspension.reason)
       and is_safe(suspension.gas_test)
       and not is_blank_text(suspension.gas_test.tested_by)
@@ -125,8 +125,9 @@ pub fn permit_can_always_stop(
 // Whether a form has all that it needs apart from its readings and isolation points.
 spec fn is_signed_off(form: StageForm<Standard>) -> Bool {
   match form {
-    :issued(_) | :active(_) => is_filled_in(form)
+    :issued(_) => is_filled_in(form)
     :isolated(isolation) => not is_blank_text(isolation.supervisor)
+    :active(work) => not is_blank_text(work.supervisor)
     :suspended(suspension) =>
       not is_blank_text(suspension.reason) and not is_blank_text(suspension.supervisor)
   }

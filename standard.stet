@@ -24,7 +24,7 @@ Standard is StageForms {
 // `oxygen` is a share of the air, and `flammable` is a share of the lower explosive limit.
 pub data GasTest { oxygen: Int? = none, flammable: Int? = none, tested_by: Text = "" }
 
-// The gas test in timed.stet has these limits too.
+// WorkForm and the gas test in timed.stet have these limits too.
 internal const oxygen_rule: Rule = required.between(195, 235)
 internal const flammable_rule: Rule = required.between(0, 50)
 
@@ -65,9 +65,8 @@ IsolationForm is Form {
   supervisor as required
 }
 
-// This form has to be accepted before work can be suspended. So its readings have no bounds, or a
-// gas leak would keep the permit active. Extending a shift takes the same form, so no reading stops
-// that either.
+// This form has to be accepted before work can be suspended. So its readings are only checked for
+// extending a shift, or a gas leak would keep the permit active.
 pub data WorkForm {
   oxygen: Int? = none,
   flammable: Int? = none,
@@ -76,7 +75,10 @@ pub data WorkForm {
 }
 
 WorkForm is Form {
-  oxygen as optional, flammable as optional, remarks as optional, supervisor as required
+  oxygen as Rule { ..oxygen_rule, is_required: false }.for_extending()
+  flammable as Rule { ..flammable_rule, is_required: false }.for_extending()
+  remarks as optional
+  supervisor as required
 }
 
 pub data SuspensionForm { reason: Text = "", gas_test: GasTest = GasTest {}, supervisor: Text = "" }

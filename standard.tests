@@ -203,6 +203,12 @@ test "an untimed permit can't be extended, whatever time and end it's given" {
   expect permit == active_permit()
 }
 
+test "a bad reading is listed for an extension that an untimed permit refuses anyway" {
+  var permit = active_permit()
+  expect outcome(edit permit, :extend, :active(WorkForm { oxygen: 120, supervisor: "Ana" }))
+    == "the permit isn't timed; active.oxygen is 120, but must be at least 195"
+}
+
 test "a saved history that breaks a rule isn't restored" {
   (from, to) = each(
     (`"flammable":0,`, `"flammable":51,`),

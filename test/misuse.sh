@@ -323,6 +323,7 @@ stage=Issued
 refuses '`issued.entry[0].1.h2s` has a rule for extending' \
   Sheet "$(sheet 'List<(Text, Round?)>? = none' optional)
 $round"
+refuses '`issued.oxygen` has a rule for extending' standard.WorkForm ''
 
 stage=Active
 accepts Round "$round"

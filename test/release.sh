@@ -23,6 +23,8 @@ import plant/permit/standard
 
 $2
 
+pub data Signoff { supervisor: Text = "" }
+
 pub data Site {}
 
 Site is StageForms {
@@ -57,7 +59,7 @@ fields() {
       4) kind='standard.GasTest? = none' ;;
       5) kind='List<standard.IsolationPoint> = []' ;;
       6) kind='(Text, Text)? = none' ;;
-      7) kind='standard.WorkForm = standard.WorkForm {}' ;;
+      7) kind='Signoff = Signoff {}' ;;
     esac
     echo "  answer_$number: $kind,"
   done
