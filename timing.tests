@@ -1,6 +1,7 @@
 import json
 import ./forms { Form, optional, required }
 import ./permit { Permit, Refusal, Stage, StageForm, StageForms, Step, Transition }
+import ./timed
 
 // A timed site that has the same form at every stage, which can be left blank.
 data Sheet { read_at: Int? = none }
@@ -227,6 +228,56 @@ test "a site's own rule for extending is listed for that request, and for no oth
   }
 
   expect permit.history.size == if expected.is_empty() { 3 } else { 2 }
+}
+
+data Signing { signed_at: Int? = none }
+Signing is Form { signed_at as required.no_older_than(10) }
+
+data Depot {}
+
+Depot is StageForms {
+  Issued = Sheet
+  Isolated = Sheet
+  Active = Sheet
+  Suspended = timed.SuspensionForm
+  Closed = Signing
+  time_limits = TimeLimits { longest_shift: 720, life: 10080 }
+}
+
+// Suspends a working permit, and returns why it refuses the next request, or else its new stage.
+fn outcome_after_suspension(suspended_at: Int, transition: Transition<Depot>, at: Int) -> Text {
+  var permit = Permit<Depot>.issue()
+  permit.attempt(:isolate, :issued(Sheet {}), at: 1000)
+  permit.attempt(:activate, :isolated(Sheet {}), at: 1060, until: 1540)
+  permit.attempt(:suspend, :active(Sheet {}), at: suspended_at)
+
+  gas_test = timed.GasTest { oxygen: 209, flammable: 0, tested_by: "Bo", tested_at: 1100 }
+  form: StageForm<Depot> =
+    :suspended(timed.SuspensionForm { reason: "Gas alarm", gas_test, supervisor: "Ana" })
+  preview = permit.unmet_rules(transition, form, at, until: 1500)
+  permit.attempt(transition, form, at, until: 1500) catch refusal {
+    expect refusal.unmet == preview
+    return "{refusal}"
+  }
+
+  expect preview == []
+  "{permit.stage}"
+}
+
+test "a permit whose suspension was dated far too late can be closed at the true time" {
+  (signed_at, expected): (Int, Text) = each(
+    (1094, "closed.signed_at is more than 10 minutes old"),
+    (1106, "closed.signed_at is in the future"),
+    (1105, "closed"),
+  )
+
+  expect outcome_after_suspension(110000, :close(Signing { signed_at }), 1105) == expected
+}
+
+test "a reading from the minute of the suspension can close a permit, but can't resume work" {
+  expect outcome_after_suspension(1100, :resume, 1110)
+    == "suspended.gas_test.tested_at isn't later than the suspension"
+  expect outcome_after_suspension(1100, :close(Signing { signed_at: 1100 }), 1100) == "closed"
 }
 
 data Vigil {}
