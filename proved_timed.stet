@@ -281,14 +281,24 @@ spec fn is_fresh(reading: Int, max_age: Int, times: RequestTimes) -> Bool {
     and not (times.suspended_at is some(suspended_at) and reading <= suspended_at)
 }
 
+spec fn is_read(form: Readings, times: RequestTimes) -> Bool {
+  form.read_at >= 0
+    and is_fresh(form.read_at, 10, times)
+    and if form.reread_at is some(reread_at) { is_fresh(reread_at, 0, times) }
+}
+
 pub proof fn ages_are_checked(form: Readings, starts_work: Bool, times: RequestTimes) {
   claim find_faults(form, "form", starts_work, times).is_empty()
-    == (form.read_at >= 0
-      and is_fresh(form.read_at, 10, times)
-      and (if form.reread_at is some(reread_at) { is_fresh(reread_at, 0, times) })
+    == (is_read(form, times)
       and if starts_work {
         form.sampled_at.size >= 1 and every at in form.sampled_at { is_fresh(at, 5, times) }
       })
+}
+
+pub data Round { stamp: Stamp, probe: Probe?, sampled_at: List<Int> }
+
+Round is Form {
+  probe as required.for_extending(), sampled_at as optional.no_older_than(5).for_extending()
 }
 
 pub data Sampling {}
@@ -296,7 +306,7 @@ pub data Sampling {}
 Sampling is StageForms {
   Issued = Probe
   Isolated = Readings
-  Active = Stamp
+  Active = Round
   Suspended = Readings
   Closed = Stamp
   time_limits = TimeLimits { longest_shift: 60, life: 90 }
@@ -313,6 +323,54 @@ pub fn sampling_gates_a_permit(
   claim succeeds == (old permit).may_take_at(transition, form, at, until)
 
   permit.attempt(transition, form, at, until)
+}
+
+// Whether a permit can be suspended or closed depends on nothing that's on record, such as the time
+// of an earlier suspension, and on no field that's for starting work or extending.
+pub fn sampled_permit_can_always_stop(
+  edit permit: Permit<Sampling>,
+  transition: Transition<Sampling>,
+  form: StageForm<Sampling>,
+  at: Int,
+) {
+  spec times = RequestTimes { now: at }
+  spec is_stop = match transition {
+    :suspend => old permit.stage is not :suspended
+    :close(closure) => is_signed(closure, times)
+    :isolate | :activate | :resume | :extend => false
+  }
+
+  claim if is_stop and form.stage() == old permit.stage {
+    succeeds == match form {
+      :issued(probe) => is_good(probe)
+      :isolated(readings) | :suspended(readings) => is_read(readings, times)
+      :active(round) => is_signed(round.stamp, times)
+    }
+  }
+
+  permit.attempt(transition, form, at)
+}
+
+// The fields that are for extending do guard that, and their times have to follow any suspension.
+pub fn sampled_shift_extends_on_fresh_readings(
+  edit permit: Permit<Sampling>,
+  round: Round,
+  at: Int,
+  until: Int,
+) {
+  spec times = RequestTimes { now: at, suspended_at: old permit.timeline.suspended_at }
+  claim if succeeds {
+    is_signed(round.stamp, times)
+      and round.probe is some(probe)
+      and is_good(probe)
+      and every sampled_at in round.sampled_at { is_fresh(sampled_at, 5, times) }
+  }
+
+  permit.attempt(:extend, :active(round), at, until)
+}
+
+spec fn is_signed(stamp: Stamp, times: RequestTimes) -> Bool {
+  stamp.signed_at is some(signed_at) and is_fresh(signed_at, 1, times)
 }
 
 pub proof fn sampled_work_is_safe(permit: Permit<Sampling>, minute: Int) {

@@ -364,12 +364,19 @@ fn model_shift(history: [Step<Yard>]) -> (Int, Int)? {
   (time_of(began), end)
 }
 
-fn model_age_faults(history: [Step<Yard>], stage: Stage, sheet: Sheet, at: Int?) -> List<Text> {
+fn model_age_faults(
+  history: [Step<Yard>],
+  action: Action,
+  stage: Stage,
+  sheet: Sheet,
+  at: Int?,
+) -> List<Text> {
   reading = sheet.read_at else return []
   var faults = List<Text>()
   if at is some(now) and reading > now { faults.push("is in the future") }
   if at is some(now) and reading < now - 5 { faults.push("is more than 5 minutes old") }
-  if history.find_last_where(step => step.transition is :suspend) is some(last) {
+  is_stop = action is :suspend | :close
+  if not is_stop and history.find_last_where(step => step.transition is :suspend) is some(last) {
     if history[..last + 1].any(step => reading <= time_of(step)) {
       faults.push("isn't later than the suspension")
     }
@@ -419,9 +426,9 @@ test "any series of timed requests agrees with a plain model" (requests: List<Re
 
     starts_work = action is :activate or (action is :resume and next is some(:active))
     expected.append(model_time_faults(permit.history, action, starts_work, at, until))
-    expected.append(model_age_faults(permit.history, permit.stage, sheet, at))
+    expected.append(model_age_faults(permit.history, action, permit.stage, sheet, at))
     if action is :close {
-      expected.append(model_age_faults(permit.history, :closed, closure, at))
+      expected.append(model_age_faults(permit.history, action, :closed, closure, at))
     }
 
     form = form_for(permit.stage, sheet)
