@@ -15,6 +15,7 @@ None.
 9. A timed permit only allows work during a shift that's within the site's limits, and that began on readings fresh enough for their rules. That goes for an extended shift too.
 10. An extension never shortens a shift, moves its start, or brings back one that's over.
 11. A shift is never extended on a standard form whose readings are outside the gas limits.
+12. Neither a rule that's only for extending, nor the time of an earlier suspension, ever keeps me from suspending or closing.
 
 ## Other rules
 - A form is handed in with each attempt, so a permit that returns to a stage needs that stage's form again.

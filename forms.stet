@@ -20,6 +20,7 @@ part proofs/forms
 pub data RequestTimes {
   now: Int? = none,
   // If the permit has been suspended, the greatest time on record as of its latest suspension.
+  // A request to suspend or close has none.
   suspended_at: Int? = none,
   // Whether it asks to extend the shift. A form that's checked on its own has no request to say, so
   // its rules for extending apply whenever those for starting work do.
@@ -77,7 +78,8 @@ pub fn Rule.between(self, low: Int, high: Int) -> Rule {
 }
 
 // The number is the time of a reading, which can be at most this many minutes before the request.
-// It also can't be in the future, or from before the permit's latest suspension.
+// It also can't be in the future. Except to suspend or close, it can't be from before the permit's
+// latest suspension.
 pub fn Rule.no_older_than(self, minutes: Int) -> Rule {
   claim result.is_required == @is_required and result.low == @low and result.high == @high
   claim result.is_for_starting_work == @is_for_starting_work and result.max_age == minutes

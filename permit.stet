@@ -351,7 +351,9 @@ fn Permit.request_times(self, transition: Transition<Site>, at: Int?) -> Request
   extends_shift = transition is :extend
   if Site.time_limits is none { return RequestTimes { extends_shift } }
 
-  RequestTimes { now: at, suspended_at: @timeline.suspended_at, extends_shift }
+  // A suspension can be dated at any time, so it mustn't be able to hold up stopping.
+  suspended_at = if @purpose(transition) is :stop { none } else { @timeline.suspended_at }
+  RequestTimes { now: at, suspended_at, extends_shift }
 }
 
 pub fn StageForm.stage(self) -> Stage {
@@ -553,9 +555,10 @@ pub spec fn times_of_step<Site: StageForms>(history: [Step<Site>], index: Int) -
   extends_shift = step.transition is :extend
   if Site.time_limits is none { return RequestTimes { extends_shift } }
 
+  is_stop = step.transition is :suspend | :close(_)
   RequestTimes {
     now: step.at,
-    suspended_at: timeline_after(history, index).suspended_at,
+    suspended_at: if is_stop { none } else { timeline_after(history, index).suspended_at },
     extends_shift,
   }
 }
