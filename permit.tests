@@ -261,3 +261,26 @@ test "any series of requests only needs a fire watch to start work" (
     }
   }
 }
+
+data Member { name: Text = "" }
+Member is Form { name as required.for_starting_work() }
+
+data Crew { crew: List<Member> = [] }
+
+data Rig {}
+
+Rig is StageForms {
+  Issued = Sheet
+  Isolated = Crew
+  Active = Sheet
+  Suspended = Sheet
+  Closed = Sheet
+}
+
+test "a list that's always required needs a row to suspend, even if the row needs nothing yet" {
+  var permit = Permit<Rig>.issue()
+  permit.attempt(:isolate, :issued(signed()))
+  expect permit.unmet_rules(:suspend, :isolated(Crew {})).map(rule => "{rule}")
+    == ["isolated.crew is missing"]
+  expect permit.unmet_rules(:suspend, :isolated(Crew { crew: [Member {}] })) == []
+}

@@ -204,6 +204,22 @@ $remarks"
 $remarks"
 done
 
+# So would one that only asks for something to start work, on any other request.
+crew() {
+  printf 'data Sheet { crew: %s }\nSheet is Form { crew as %s }\n' "$1" "$2"
+  echo 'data Member { name: Text = "" }'
+  echo "Member is Form { name as ${3:-required.for_starting_work()} }"
+}
+
+stage=Isolated
+no_crew='`crew` is required, but its default would pass for an answer. Default `crew` to'
+refuses "$no_crew []." Sheet "$(crew 'List<Member> = [Member {}]' required)"
+refuses "$no_crew none." Sheet "$(crew 'Member? = Member {}' required)"
+accepts Sheet "$(crew 'List<Member> = []' required)"
+accepts Sheet "$(crew 'List<Member> = [Member {}]' 'required.for_starting_work()')"
+accepts Sheet "$(crew 'List<standard.IsolationPoint> = [standard.IsolationPoint {}]' required)"
+stage=Issued
+
 # A default is also checked in a form that contains itself.
 accepts Sheet 'data Sheet { signer: Text = "", entry: List<Sheet> = [Sheet { entry: [] }] }'
 refuses "$unanswered" \
