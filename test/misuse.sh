@@ -212,12 +212,39 @@ crew() {
 }
 
 stage=Isolated
-no_crew='`crew` is required, but its default would pass for an answer. Default `crew` to'
-refuses "$no_crew []." Sheet "$(crew 'List<Member> = [Member {}]' required)"
-refuses "$no_crew none." Sheet "$(crew 'Member? = Member {}' required)"
+crew_unanswered='`crew` is required, but its default would pass for an answer.'
+refuses "$crew_unanswered Default \`crew\` to []." Sheet "$(crew 'List<Member> = [Member {}]' required)"
+refuses "$crew_unanswered Default \`crew\` to none." Sheet "$(crew 'Member? = Member {}' required)"
 accepts Sheet "$(crew 'List<Member> = []' required)"
 accepts Sheet "$(crew 'List<Member> = [Member {}]' 'required.for_starting_work()')"
 accepts Sheet "$(crew 'List<standard.IsolationPoint> = [standard.IsolationPoint {}]' required)"
+
+# Whatever holds it, a blank member can be a default just if its name is required on every request
+# that requires the field.
+holders='data Team { lead: Member = Member {} }
+data Gang { members: List<Member> = [] }'
+
+for request in Isolated:for_starting_work Active:for_extending; do
+  stage=${request%:*} sometimes="required.${request#*:}()"
+  for field in 'List<Member> = [Member {}]' 'Member? = Member {}' 'List<Member?>? = [Member {}]' \
+    '(Member, Member)? = (Member {}, Member {})' 'List<Team> = [Team {}]' \
+    'Gang = Gang { members: [Member {}] }'; do
+    for rules in "required required" "$sometimes required" "$sometimes $sometimes"; do
+      accepts Sheet "$(crew "$field" $rules)
+$holders"
+    done
+
+    for rules in "required $sometimes" "$sometimes optional"; do
+      refuses "$crew_unanswered" Sheet "$(crew "$field" $rules)
+$holders"
+    done
+  done
+
+  # These can't be left out, or needn't be there, so they answer nothing.
+  accepts Sheet "$(crew 'Member = Member {}' required "$sometimes")"
+  accepts Sheet "$(crew 'List<Member> = [Member {}]' optional "$sometimes")"
+done
+
 stage=Issued
 
 # A default is also checked in a form that contains itself.
