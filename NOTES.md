@@ -35,6 +35,7 @@ None.
 - A shift's end on a request that doesn't start work or extend a shift is ignored, and doesn't go on record. The same goes for any time or end that's given to an untimed permit, which can't be extended.
 - Asking an untimed permit whether work may go on stops the build.
 - A permit's life runs from its first step even if that's a suspension.
+- A section's own defaults go by its own rules. So a default row that would answer its required list stops the build, even if the whole section is only used for starting work or extending.
 - The build checks an optional time's default against its bounds, but can't check its age.
 
 The owner has settled these:

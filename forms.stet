@@ -168,10 +168,6 @@ pub trait Form reads, builds {
 
   const takes_bounds: Bool = false
 
-  // Whether it's an answer just by being there, as a plain number is, or a form that asks for
-  // nothing.
-  const is_never_missing: Bool = false
-
   // What to write so that it starts out blank.
   const blank: Str = "none, and add `?` to its type"
 
@@ -188,14 +184,19 @@ pub trait Form reads, builds {
     // This is why two fields never report the same fault.
     claim every fault in result { is_within(fault.field, field) }
 
+  // Whether it has all that a required field needs, on the request that `rule` is for. A plain
+  // number always does, and so does a form that asks for nothing on that request.
+  is_answer(self, rule: Rule) -> Bool uses nothing {
+    not @faults(rule, "").any(fault => fault.problem is :missing)
+  }
+
   // Finds a reason why this value can't be a default. A required number that's out of its bounds
   // still counts as an answer.
   find_flaw(self, rule: Rule, field: Str) -> Flaw? uses nothing {
-    faults = @faults(rule, field)
-    if faults.any(fault => fault.problem is :missing) { return none }
+    if not @is_answer(rule) { return none }
     if rule.is_required { return :answers(field, Self.blank) }
 
-    :out_of_bounds(try faults.first())
+    :out_of_bounds(try @faults(rule, field).first())
   }
 
   // Returns the path of a field inside it that has this kind of rule. `seen` names the forms
@@ -231,7 +232,6 @@ pub fn find_faults(
 
 every record of Form is Form {
   is_section = true
-  is_never_missing = has_no_part_to_miss<Self>()
   has_usable_rules = check_rules<Self>()
 
   fn faults(self, rule: Rule, field: Str) -> List<Fault> {
@@ -267,10 +267,22 @@ every record of Form is Form {
     found
   }
 
+  // This can't ask `faults`, which relies on the constant that's being worked out.
+  fn is_answer(self, rule: Rule) -> Bool {
+    for part in Self {
+      part_rule = rule.for_part(part.note)
+      is_needed = part_rule.is_required and part_rule.applies()
+      if is_needed and not self[part].is_answer(part_rule) { return false }
+    }
+
+    true
+  }
+
   fn find_flaw(self, rule: Rule, field: Str) -> Flaw? {
     for part in Self {
+      part_rule = rule.for_part(part.note)
       path = path_of(field, part.name, part.index)
-      if self[part].find_flaw(rule.for_part(part.note), path) is some(flaw) { return flaw }
+      if part_rule.applies() and self[part].find_flaw(part_rule, path) is some(flaw) { return flaw }
     }
 
     none
@@ -337,14 +349,6 @@ spec fn part_has_fault<R: record of Form>(
   false
 }
 
-fn has_no_part_to_miss<R: record of Form>() -> Bool {
-  for part<F> in R {
-    if (part.note else required).is_required and not F.is_never_missing { return false }
-  }
-
-  true
-}
-
 // Refuses a rule that would be ignored, bounds or an age that no number could meet, and a default
 // that would pass for an answer or is out of bounds.
 fn check_rules<R: record of Form>() -> Bool {
@@ -373,12 +377,25 @@ fn check_rules<R: record of Form>() -> Bool {
       }
     }
 
-    if part.default() is some(value) and value.find_flaw(rule, part.name) is some(flaw) {
+    if part.default() is some(value)
+        and find_flaw_on_any_request(value, rule, part.name) is some(flaw) {
       fail Refused { message: "`{part.name}` {explain(flaw, rule)}", at: part.place }
     }
   }
 
   true
+}
+
+// A default that's blank by all of its rules can still be an answer when only some of them apply.
+fn find_flaw_on_any_request(value: any Form, declared: Rule, field: Str) -> Flaw? {
+  for starts_work in [true, false] {
+    for extends_shift in [true, false] {
+      rule = form_rule(starts_work, RequestTimes { extends_shift }).for_part(declared)
+      if rule.applies() and value.find_flaw(rule, field) is some(flaw) { return flaw }
+    }
+  }
+
+  none
 }
 
 // Says what's wrong with the default of a field that has this rule, and what to write instead.
@@ -401,9 +418,11 @@ Optional<T: Form> is Form {
     if self is some(value) { value.faults(rule, field) } else { faults_of_blank(rule, field) }
   }
 
+  fn is_answer(self, rule: Rule) -> Bool { self is some(value) and value.is_answer(rule) }
+
   fn find_flaw(self, rule: Rule, field: Str) -> Flaw? {
     value = try self
-    if rule.is_required and T.is_never_missing { return :answers(field, "none") }
+    if rule.is_required and value.is_answer(rule) { return :answers(field, "none") }
 
     value.find_flaw(rule, field)
   }
@@ -452,9 +471,11 @@ List<T: Form> is Form {
     found
   }
 
+  fn is_answer(self, rule: Rule) -> Bool { not @is_empty() and @all(item => item.is_answer(rule)) }
+
   fn find_flaw(self, rule: Rule, field: Str) -> Flaw? {
     for index, item in self {
-      if rule.is_required and T.is_never_missing { return :answers(field, "[]") }
+      if rule.is_required and item.is_answer(rule) { return :answers(field, "[]") }
       if item.find_flaw(rule, "{field}[{index}]") is some(flaw) { return flaw }
     }
 
@@ -477,7 +498,6 @@ List<T: Form> is Form {
 
 Int is Form {
   takes_bounds = true
-  is_never_missing = true
 
   fn faults(self, rule: Rule, field: Str) -> List<Fault> {
     var found = List<Fault>()
@@ -566,7 +586,6 @@ Bool is Form {
 
 // A choice from a list, where every case is a valid answer.
 every variant of Nothing is Form {
-  is_never_missing = true
   has_usable_rules = check_cases()
 
   fn check_cases() -> Bool {
