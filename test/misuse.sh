@@ -1,80 +1,7 @@
 #!/bin/sh
 # Builds small programs against the package, as a site would, and checks that each misuse stops the
 # build for the right reason.
-set -eu
-
-package=$PWD
-site=$(mktemp -d)
-trap 'rm -rf "$site"' EXIT
-cd "$site"
-cp "$package/package.stet" .
-stet add "$package" plant/permit > log 2>&1 || { cat log; exit 1; }
-
-stage=Issued
-limits=
-
-# Builds a program that has the declarations $2, and hands in a $1 as the form of $stage. $3 is an
-# extra line for its main, and $limits is one for its site.
-build() {
-  case $stage in
-    Closed) request=":close($1 {}), :issued(standard.IssueForm {})" ;;
-    *) request=":suspend, :$(echo "$stage" | tr A-Z a-z)($1 {})" ;;
-  esac
-
-  cat > main.stet <<END
-import plant/permit { Permit, StageForms }
-import plant/permit/forms { Form, optional, required }
-import plant/permit/standard
-import plant/permit/timing
-
-$2
-
-data Site {}
-
-Site is StageForms {
-$(form_at Issued IssueForm "$1")
-$(form_at Isolated IsolationForm "$1")
-$(form_at Active WorkForm "$1")
-$(form_at Suspended SuspensionForm "$1")
-$(form_at Closed ClosureForm "$1")
-  $limits
-}
-
-fn main() {
-  var permit = Permit<Site>.issue()
-  permit.attempt($request)
-  ${3:-}
-}
-END
-  stet build main.stet --dev -o main > log 2>&1
-}
-
-# The line that gives the stage $1 the standard form $2, or the form $3 if it's $stage.
-form_at() {
-  if [ "$1" = "$stage" ]; then echo "  $1 = $3"; else echo "  $1 = standard.$2"; fi
-}
-
-fail() {
-  echo "$1"
-  cat main.stet log
-  exit 1
-}
-
-accepts() {
-  build "$@" || fail "This should have been built:"
-}
-
-refuses() {
-  reason=$1
-  shift
-  if build "$@"; then fail "This should have stopped the build:"; fi
-  grep -qF -- "$reason" log || fail "This should have been refused with: $reason"
-}
-
-# A form whose one field has the type $1 and the rule $2.
-sheet() {
-  printf 'data Sheet { entry: %s }\nSheet is Form { entry as %s }\n' "$1" "$2"
-}
+. test/site.sh
 
 accepts Sheet "$(sheet 'Int? = none' 'required.between(5, 5)')"
 refuses "\`entry\` can't be between 6 and 5." Sheet "$(sheet 'Int? = none' 'required.between(6, 5)')"
@@ -390,22 +317,6 @@ Sheet is Form { may read, build }'
 # A private field's default can't pass for an answer either.
 refuses "$unanswered" Sheet 'type Sheet { entry: Int? = 0 }
 Sheet is Form { may read, build }'
-
-# A type whose `faults` the site wrote is still a field, and its default goes by what that finds.
-signature='import plant/permit/forms { Fault, Rule }
-data Signature { name: Text }
-Signature is Form {
-  fn faults(self, rule: Rule, field: Str) -> List<Fault> { @name.faults(rule, field) }
-  spec fn meets(self, rule: Rule) -> Bool { @name.meets(rule) }
-  spec fn has_fault(self, rule: Rule, field: [u8], fault: Fault) -> Bool {
-    @name.has_fault(rule, field, fault)
-  }
-}'
-
-accepts Sheet "$signature
-$(sheet 'Signature = Signature { name: "" }' required)"
-refuses "$unanswered" Sheet "$signature
-$(sheet 'Signature = Signature { name: "Ana" }' required)"
 
 # Makes the site a timed one, with shifts of $1 and a life of $2.
 timed() { limits="time_limits = timing.TimeLimits { longest_shift: $1, life: $2 }"; }
