@@ -53,3 +53,60 @@ $holder"
 stage=Issued
 refuses "$unseen" Sheet "$(probe Watch 'Watch {}')
 $holder"
+
+# What README.md says to add to the line of a Probe that holds a $1.
+checks() {
+  cat <<END
+has_usable_rules = forms.check_default(Probe {}, "probe")
+  fn find_flaw(self, rule: Rule, field: Str) -> Flaw? { @inner.find_flaw(rule, field) }
+  fn find_field(kind: RuleKind, field: Str, edit seen: List<Text>) -> Text? { $1.find_field(kind, field, edit seen) }
+END
+}
+
+# Leaving out any one of them is refused too, even if nothing inside is wrong.
+for member in has_usable_rules find_flaw find_field; do
+  refuses "$unseen" Sheet "$(probe Text '""' "$(checks Text | grep -v $member)")
+$holder"
+done
+
+# Tries a Probe that has them all, and holds a $1 with the default $2. It's used as the stage's form
+# and as each kind of field. Each time, the rest of the arguments say what has to happen.
+anywhere() {
+  declared=$(probe "$1" "$2" "$(checks "$1")")
+  shift 2
+  "$@" Probe "$declared"
+  for field in 'Probe = Probe {}' 'Probe? = none' 'List<(Text, Probe)> = []'; do
+    "$@" Sheet "$declared
+$(sheet "$field" required)"
+  done
+}
+
+# A form inside is then refused or accepted just as it would be anywhere else.
+stage=Isolated
+anywhere standard.GasTest 'standard.GasTest {}' accepts
+anywhere Watch 'Watch {}' accepts
+anywhere standard.GasTest "$prefilled" refuses '.oxygen` to none.'
+anywhere Text '"Ana"' refuses 'its default would pass for an answer.'
+anywhere timed.GasTest 'timed.GasTest {}' refuses ".tested_at\` has an age, but the site isn't timed."
+anywhere standard.WorkForm 'standard.WorkForm {}' refuses '.oxygen` has a rule for extending'
+stage=Issued
+anywhere Watch 'Watch {}' refuses '.has_fire_watch` has a rule for starting work'
+
+# So is a default that the enclosing form gives it.
+stage=Isolated
+refuses 'Default `entry.oxygen` to none.' Sheet "$(probe standard.GasTest 'standard.GasTest {}' "$(checks standard.GasTest)")
+$(sheet "Probe = Probe { inner: $prefilled }" required)"
+
+watched=$(probe Watch 'Watch {}' "$(checks Watch)")
+refuses 'Default `entry` to [].' Sheet "$watched
+$(sheet 'List<Probe> = [Probe {}]' required)"
+accepts Sheet "$watched
+$(sheet 'List<Probe> = [Probe {}]' 'required.for_starting_work()')"
+
+# A generic type's own default is checked once it's used.
+generic=$(probe standard.GasTest "$prefilled" "$(checks standard.GasTest)" \
+  | sed 's/^data Probe {/data Probe<T: Owned> { note: T? = none,/; s/^Probe is/Probe<T: Owned> is/
+    s/(Probe {}/(Probe<T> {}/')
+refuses 'Default `probe.oxygen` to none.' 'Probe<Int>' "$generic"
+refuses 'Default `probe.oxygen` to none.' Sheet "$generic
+$(sheet 'List<Probe<Int>?> = []' required)"
