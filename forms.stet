@@ -161,10 +161,13 @@ fn Rule.is_of_kind(self, kind: RuleKind) -> Bool {
 }
 
 // A form, or anything that can be a field of one. It only `builds` to see each field's default.
+//
+// The build's checks have no defaults here. They couldn't see inside a type whose `faults` a site
+// wrote, and would pass it whatever it held.
 pub trait Form reads, builds {
   note Rule
 
-  else "A form's field can be an Int, a Text, a Bool, a choice, a form, or a List or optional of those."
+  else "A form's field can be an Int, a Text, a Bool, a choice, a form, or a List or optional of those. A type with its own `faults` has to pass the build's checks on to what's inside it. For a Probe whose `inner` is a GasTest, write `has_usable_rules = forms.check_default(Probe \{}, \"probe\")`, `fn find_flaw(self, rule: Rule, field: Str) -> Flaw? \{ @inner.find_flaw(rule, field) }` and `fn find_field(kind: RuleKind, field: Str, edit seen: List<Text>) -> Text? \{ GasTest.find_field(kind, field, edit seen) }`."
 
   const takes_bounds: Bool = false
 
@@ -175,7 +178,7 @@ pub trait Form reads, builds {
   const is_section: Bool = false
 
   // The build works this out for each form, and stops if it fails.
-  const has_usable_rules: Bool = true
+  const has_usable_rules: Bool
 
   faults(self, rule: Rule, field: Str) -> List<Fault> uses nothing
     claim result.is_empty() == @meets(rule)
@@ -190,18 +193,12 @@ pub trait Form reads, builds {
     not @faults(rule, "").any(fault => fault.problem is :missing)
   }
 
-  // Finds a reason why this value can't be a default. A required number that's out of its bounds
-  // still counts as an answer.
-  find_flaw(self, rule: Rule, field: Str) -> Flaw? uses nothing {
-    if not @is_answer(rule) { return none }
-    if rule.is_required { return :answers(field, Self.blank) }
-
-    :out_of_bounds(try @faults(rule, field).first())
-  }
+  // Finds a reason why this value can't be a default.
+  find_flaw(self, rule: Rule, field: Str) -> Flaw? uses nothing
 
   // Returns the path of a field inside it that has this kind of rule. `seen` names the forms
   // that have been searched, since a form may contain itself.
-  find_field(_kind: RuleKind, _field: Str, edit _seen: List<Text>) -> Text? uses nothing { none }
+  find_field(kind: RuleKind, field: Str, edit seen: List<Text>) -> Text? uses nothing
 
   // Whether it meets all of its rules that apply.
   spec meets(self, rule: Rule) -> Bool
@@ -213,8 +210,8 @@ pub trait Form reads, builds {
 // Lists every rule that a form doesn't meet, in the order of its fields. Each path starts with
 // `name`. The rules for starting work are left out if `starts_work` is false. So are those for
 // extending, unless a request's `times` say otherwise. Without those, ages are left unchecked.
-pub fn find_faults(
-  form: any Form,
+pub fn find_faults<F: Form>(
+  form: F,
   name: Str,
   starts_work: Bool = true,
   times: RequestTimes = RequestTimes {},
@@ -227,7 +224,24 @@ pub fn find_faults(
   claim has_no_repeats(result)
   claim every fault in result { is_within(fault.field, name) }
 
+  _ = F.has_usable_rules  // For a generic type, the build only works it out if it's named.
   form.faults(form_rule(starts_work, times), name)
+}
+
+// The `has_usable_rules` of a type with its own `faults`. It stops the build if `untouched`, which
+// is the type as it starts out, would pass for an answer. Each path starts with `name`.
+pub fn check_default(untouched: any Form, name: Str) -> Bool fails Refused {
+  flaw = find_flaw_on_any_request(untouched, required, name) else return true
+  fail Refused { message: "`{name}` {explain(flaw, required)}" }
+}
+
+// The `find_flaw` of a type that has no field inside it. A required number that's out of its bounds
+// still counts as an answer.
+pub fn find_plain_flaw<F: Form>(value: F, rule: Rule, field: Str) -> Flaw? {
+  if not value.is_answer(rule) { return none }
+  if rule.is_required { return :answers(field, F.blank) }
+
+  :out_of_bounds(try value.faults(rule, field).first())
 }
 
 every record of Form is Form {
@@ -235,7 +249,7 @@ every record of Form is Form {
   has_usable_rules = check_rules<Self>()
 
   fn faults(self, rule: Rule, field: Str) -> List<Fault> {
-    _ = Self.has_usable_rules  // For a generic form, the build only works it out if it's named.
+    _ = Self.has_usable_rules  // As in `find_faults`, which a site's own `faults` doesn't call.
 
     var found = List<Fault>()
     spec var names: List<[u8]> = []
@@ -317,7 +331,7 @@ every record of Form is Form {
 
 // This is apart from the loop over a form's parts, since a branch for each slows a long form's
 // proof.
-fn faults_that_apply(value: any Form, rule: Rule, field: Str) -> List<Fault> {
+fn faults_that_apply<F: Form>(value: F, rule: Rule, field: Str) -> List<Fault> {
   claim result.is_empty() == (not rule.applies() or value.meets(rule))
   claim every fault: Fault {
     result.has(fault) == (rule.applies() and value.has_fault(rule, field, fault))
@@ -326,6 +340,7 @@ fn faults_that_apply(value: any Form, rule: Rule, field: Str) -> List<Fault> {
   claim has_no_repeats(result)
   claim every fault in result { is_within(fault.field, field) }
 
+  _ = F.has_usable_rules  // As in `find_faults`.
   if rule.applies() { value.faults(rule, field) } else { [] }
 }
 
@@ -413,6 +428,7 @@ fn explain(flaw: Flaw, rule: Rule) -> Text {
 
 Optional<T: Form> is Form {
   takes_bounds = T.takes_bounds
+  has_usable_rules = T.has_usable_rules
 
   fn faults(self, rule: Rule, field: Str) -> List<Fault> {
     if self is some(value) { value.faults(rule, field) } else { faults_of_blank(rule, field) }
@@ -447,6 +463,7 @@ Optional<T: Form> is Form {
 // A required list needs at least one item. The list's rule also applies to each item.
 List<T: Form> is Form {
   takes_bounds = T.takes_bounds
+  has_usable_rules = T.has_usable_rules
 
   fn faults(self, rule: Rule, field: Str) -> List<Fault> {
     if @is_empty() { return faults_of_blank(rule, field) }
@@ -498,6 +515,7 @@ List<T: Form> is Form {
 
 Int is Form {
   takes_bounds = true
+  has_usable_rules = true
 
   fn faults(self, rule: Rule, field: Str) -> List<Fault> {
     var found = List<Fault>()
@@ -521,6 +539,9 @@ Int is Form {
 
     found
   }
+
+  fn find_flaw(self, rule: Rule, field: Str) -> Flaw? { find_plain_flaw(self, rule, field) }
+  fn find_field(_kind: RuleKind, _field: Str, edit _seen: List<Text>) -> Text? { none }
 
   spec fn meets(self, rule: Rule) -> Bool {
     (rule.low else self) <= self <= (rule.high else self)
@@ -557,10 +578,14 @@ pub fn is_blank_text(text: Str) -> Bool {
 
 Text is Form {
   blank = `""`
+  has_usable_rules = true
 
   fn faults(self, rule: Rule, field: Str) -> List<Fault> {
     if is_blank_text(self) { faults_of_blank(rule, field) } else { [] }
   }
+
+  fn find_flaw(self, rule: Rule, field: Str) -> Flaw? { find_plain_flaw(self, rule, field) }
+  fn find_field(_kind: RuleKind, _field: Str, edit _seen: List<Text>) -> Text? { none }
 
   spec fn meets(self, rule: Rule) -> Bool { not (rule.is_required and is_blank_text(self)) }
 
@@ -572,10 +597,14 @@ Text is Form {
 // A Bool is a box to tick, so a required one has to be true.
 Bool is Form {
   blank = "false"
+  has_usable_rules = true
 
   fn faults(self, rule: Rule, field: Str) -> List<Fault> {
     if self { [] } else { faults_of_blank(rule, field) }
   }
+
+  fn find_flaw(self, rule: Rule, field: Str) -> Flaw? { find_plain_flaw(self, rule, field) }
+  fn find_field(_kind: RuleKind, _field: Str, edit _seen: List<Text>) -> Text? { none }
 
   spec fn meets(self, rule: Rule) -> Bool { self or not rule.is_required }
 
@@ -606,6 +635,9 @@ every variant of Nothing is Form {
     _ = Self.has_usable_rules  // As for a generic form.
     []
   }
+
+  fn find_flaw(self, rule: Rule, field: Str) -> Flaw? { find_plain_flaw(self, rule, field) }
+  fn find_field(_kind: RuleKind, _field: Str, edit _seen: List<Text>) -> Text? { none }
 
   spec fn meets(self, _rule: Rule) -> Bool { true }
   spec fn has_fault(self, _rule: Rule, _field: [u8], _fault: Fault) -> Bool { false }

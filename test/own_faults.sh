@@ -5,7 +5,7 @@
 unanswered='`entry` is required, but its default would pass for an answer.'
 
 # A type whose `faults` the site wrote is still a field, and its default goes by what that finds.
-signature='import plant/permit/forms { Fault, Rule }
+signature='import plant/permit/forms { Fault, Flaw, Rule, RuleKind }
 data Signature { name: Text }
 Signature is Form {
   fn faults(self, rule: Rule, field: Str) -> List<Fault> { @name.faults(rule, field) }
@@ -13,6 +13,10 @@ Signature is Form {
   spec fn has_fault(self, rule: Rule, field: [u8], fault: Fault) -> Bool {
     @name.has_fault(rule, field, fault)
   }
+
+  has_usable_rules = true
+  fn find_flaw(self, rule: Rule, field: Str) -> Flaw? { forms.find_plain_flaw(self, rule, field) }
+  fn find_field(_kind: RuleKind, _field: Str, edit _seen: List<Text>) -> Text? { none }
 }'
 
 accepts Sheet "$signature
@@ -35,7 +39,7 @@ Probe is Form {
   spec fn has_fault(self, rule: Rule, field: [u8], fault: Fault) -> Bool {
     @inner.has_fault(rule, field, fault)
   }
-  ${3:-}
+${3:-}
 }
 END
 }
@@ -57,7 +61,7 @@ $holder"
 # What README.md says to add to the line of a Probe that holds a $1.
 checks() {
   cat <<END
-has_usable_rules = forms.check_default(Probe {}, "probe")
+  has_usable_rules = forms.check_default(Probe {}, "probe")
   fn find_flaw(self, rule: Rule, field: Str) -> Flaw? { @inner.find_flaw(rule, field) }
   fn find_field(kind: RuleKind, field: Str, edit seen: List<Text>) -> Text? { $1.find_field(kind, field, edit seen) }
 END
@@ -110,3 +114,9 @@ generic=$(probe standard.GasTest "$prefilled" "$(checks standard.GasTest)" \
 refuses 'Default `probe.oxygen` to none.' 'Probe<Int>' "$generic"
 refuses 'Default `probe.oxygen` to none.' Sheet "$generic
 $(sheet 'List<Probe<Int>?> = []' required)"
+
+# One that says it's a section can't be optional unless it can be left out.
+refuses "\`entry\` is declared optional, but can't be left out." \
+  Sheet "$(probe standard.GasTest 'standard.GasTest {}' "$(checks standard.GasTest)
+  is_section = true")
+$(sheet 'Probe = Probe {}' optional)"
