@@ -101,7 +101,8 @@ releases 24 "pub data Sheet {
 $(seq -f '  is_step_%g_done: Bool = false,' 24)
 }"
 
-# A site that claims nothing needs no proof of its forms, so their length doesn't matter.
+# A site with no claim and no `is Form` line needs no proof of its forms, so their length doesn't
+# matter. long_form.sh has one that declares a rule.
 releases 300 "must not panic
 pub data Sheet {
 $(fields 300)
