@@ -118,8 +118,9 @@ fn Rule.for_part(self, declared: Rule?) -> Rule {
 }
 
 fn Rule.applies(self) -> Bool {
-  extends_shift = @times.extends_shift else @starts_work
-  (@starts_work or not @is_for_starting_work) and (extends_shift or not @is_for_extending)
+  // A long form's proof is slower if the request's times are looked at for every field.
+  (@starts_work or not @is_for_starting_work)
+    and (not @is_for_extending or (@times.extends_shift else @starts_work))
 }
 
 pub type Problem =
