@@ -1,4 +1,4 @@
-fn messages(form: any Form) -> List<Text> { find_faults(form, "form").map(fault => "{fault}") }
+import ./helpers { messages }
 
 data Air { oxygen: Int? = none, methane: Int? = none, airflow: Int? = none }
 
@@ -172,10 +172,6 @@ Entry is Form {
   depth as optional.for_starting_work().at_most(30)
 }
 
-fn messages_unless_starting(form: any Form) -> List<Text> {
-  find_faults(form, "form", starts_work: false).map(fault => "{fault}")
-}
-
 test "a rule for starting work covers all that's inside its field, and is checked by default" {
   entry = Entry { samples: [Air { oxygen: 0 }], depth: 31 }
   expect messages(entry) == [
@@ -185,7 +181,7 @@ test "a rule for starting work covers all that's inside its field, and is checke
     "form.signer is missing",
   ]
 
-  expect messages_unless_starting(entry) == ["form.signer is missing"]
+  expect messages(entry, starts_work: false) == ["form.signer is missing"]
 }
 
 data Entries { first: Entry?, others: List<(Entry, Text)> }
@@ -193,9 +189,9 @@ data Entries { first: Entry?, others: List<(Entry, Text)> }
 test "a rule for starting work can be at any depth, inside fields that are always checked" {
   entries = Entries { first: Entry {}, others: [(Entry {}, "Ana")] }
   expect messages(entries).size == 6
-  expect messages_unless_starting(entries)
+  expect messages(entries, starts_work: false)
     == ["form.first.signer is missing", "form.others[0].0.signer is missing"]
-  expect messages_unless_starting(Entries { first: none, others: [] })
+  expect messages(Entries { first: none, others: [] }, starts_work: false)
     == ["form.first is missing", "form.others is missing"]
 }
 
@@ -216,7 +212,7 @@ test "a rule for extending covers all that's inside its field, and is checked by
     "form.0.signer is missing",
   ]
 
-  expect messages_unless_starting(form) == ["form.0.signer is missing"]
+  expect messages(form, starts_work: false) == ["form.0.signer is missing"]
   expect find_faults(form, "form", false, RequestTimes { extends_shift: true }).size == 4
   expect find_faults(form, "form", true, RequestTimes { extends_shift: false }).size == 1
 }

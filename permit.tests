@@ -1,5 +1,6 @@
 import json
 import ./forms { required }
+import ./helpers { Action, form_for, outcome, restore, transition_for }
 
 // A site that has the same small form at every stage.
 data Sheet { signer: Text? = none, level: Int? = none }
@@ -16,15 +17,6 @@ Yard is StageForms {
 }
 
 fn signed() -> Sheet { Sheet { signer: "Ana", level: 5 } }
-
-fn form_for(stage: Stage, sheet: Sheet) -> StageForm<Yard> {
-  match stage {
-    :issued => :issued(sheet)
-    :isolated => :isolated(sheet)
-    :active | :closed => :active(sheet)
-    :suspended => :suspended(sheet)
-  }
-}
 
 fn permit_after(transitions: [Transition<Yard>]) -> Permit<Yard> {
   var permit = Permit<Yard>.issue()
@@ -63,19 +55,10 @@ test "another stage's form doesn't count, however complete it is" {
 }
 
 test "a refusal lists every unmet rule, and changes nothing" {
-  before = permit_after([:isolate])
-  var permit = copy before
-  message = {
-    permit.attempt(:resume, :isolated(Sheet { level: 10 }))
-    "moved"
-  } catch refusal {
-    "{refusal}"
-  }
-
-  expect message
+  var permit = permit_after([:isolate])
+  expect outcome(edit permit, :resume, :isolated(Sheet { level: 10 }))
     == "that transition isn't allowed while the permit is isolated; "
       + "isolated.signer is missing; isolated.level is 10, but must be at most 9"
-  expect permit == before
 }
 
 test "closing checks the closed stage's form as well as the current one" {
@@ -89,19 +72,6 @@ test "a closed permit refuses everything" {
     each(:isolate, :activate, :suspend, :resume, :close(signed()), :extend)
   expect permit.attempt(transition, form_for(each(Stage.all), signed())) fails Refusal {
     unmet: [:already_closed],
-  }
-}
-
-type Action = isolate | activate | suspend | resume | close | extend
-
-fn transition_for<Site: StageForms>(action: Action, closure: Site.Closed) -> Transition<Site> {
-  match action {
-    :isolate => :isolate
-    :activate => :activate
-    :suspend => :suspend
-    :resume => :resume
-    :close => :close(closure)
-    :extend => :extend
   }
 }
 
@@ -183,12 +153,7 @@ test "any series of attempts agrees with a plain model" (attempts: List<Attempt>
     visited.push(permit.stage)
   }
 
-  var replayed = Permit<Yard>.issue()
-  for step in json.decode<List<Step<Yard>>>(json.encode(permit.history)) {
-    replayed.attempt(step.transition, step.form)
-  }
-
-  expect replayed == permit
+  expect restore<Yard>(json.encode(permit.history)) == permit
 }
 
 // A site whose forms have a rule for starting work, at the stages that work can start from.
@@ -215,16 +180,12 @@ test "a rule for starting work is listed in its place among the others, and only
   transition: Transition<Dock> = each(:activate, :suspend)
   form: StageForm<Dock> = :isolated(Watch { hours: 16 })
 
-  preview = Refusal { unmet: permit.unmet_rules(transition, form) }
-  expect "{preview}"
+  expect outcome(edit permit, transition, form)
     == if transition is :activate {
       "isolated.has_fire_watch is missing; {too_long}"
     } else {
       too_long
     }
-
-  permit.attempt(transition, form) catch refusal { expect refusal == preview }
-  expect permit.stage == :isolated
 }
 
 test "any series of requests only needs a fire watch to start work" (

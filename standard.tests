@@ -1,20 +1,10 @@
 import json
-import ./forms { find_faults }
-import ./permit { Permit, Refusal, StageForm, Step, Transition }
-
-fn messages(form: any Form) -> List<Text> { find_faults(form, "form").map(fault => "{fault}") }
+import ./helpers { closure_form, issue_form, messages, outcome, restore }
+import ./permit { Permit, Refusal, Step }
 
 fn gas_test(oxygen: Int, flammable: Int) -> GasTest {
   GasTest { oxygen, flammable, tested_by: "Bo" }
 }
-
-const issue_form: IssueForm = IssueForm {
-  work: "Replace seal",
-  location: "P-101",
-  supervisor: "Ana",
-}
-
-const closure_form: ClosureForm = ClosureForm { is_area_safe: true, supervisor: "Cy" }
 
 fn isolation_form() -> IsolationForm {
   point = IsolationPoint { tag: "MCC-4", energy: :electrical, lock: "L17", is_proved_dead: true }
@@ -31,16 +21,6 @@ fn active_permit() -> Permit<Standard> {
   var permit = isolated_permit()
   permit.attempt(:activate, :isolated(isolation_form()))
   permit
-}
-
-// Returns why the permit refused, or else the stage that it moved to.
-fn outcome(
-  edit permit: Permit<Standard>,
-  transition: Transition<Standard>,
-  form: StageForm<Standard>,
-) -> Text {
-  permit.attempt(transition, form) catch refusal { return "{refusal}" }
-  "{permit.stage}"
 }
 
 test "a blank form lists each of its required fields" {
@@ -96,7 +76,7 @@ test "bad air keeps work from starting, but not a permit from being suspended or
   expect permit.history[1].form == :isolated(form)
   expect outcome(edit permit, :resume, :suspended(bare_suspension)) == "isolated"
   expect outcome(edit permit, :close(closure_form), :isolated(form)) == "closed"
-  expect restore(json.encode(permit.history)) == permit
+  expect restore<Standard>(json.encode(permit.history)) == permit
 }
 
 test "a point that isn't proved dead only keeps work from starting" {
@@ -141,7 +121,7 @@ test "any other signature is kept just as it was entered" {
   form = IssueForm { ..issue_form, supervisor: "\u{200e}Ana" }
   expect outcome(edit permit, :isolate, :issued(form)) == "isolated"
   expect permit.history[0].form is :issued(kept) and kept.supervisor == "\u{200e}Ana"
-  expect restore(json.encode(permit.history)) == permit
+  expect restore<Standard>(json.encode(permit.history)) == permit
 }
 
 // Sites have histories like this one on file, so a change that can't read it loses their permits.
@@ -157,15 +137,6 @@ const saved_history: Text = `[{"transition":"isolate","form":{"issued":`
   + `{"transition":{"close":{"is_area_safe":true,"supervisor":"Cy"}},`
   + `"form":{"active":{"remarks":"","supervisor":"Ana"}}}]`
 
-fn restore(saved: Str) -> Permit<Standard> {
-  var permit = Permit<Standard>.issue()
-  for step in json.decode<List<Step<Standard>>>(saved) {
-    permit.attempt(step.transition, step.form)
-  }
-
-  permit
-}
-
 test "a saved history keeps its format, and gives the same permit back" {
   var permit = active_permit()
   alarm = WorkForm { oxygen: 190, flammable: 400, remarks: "Alarm", supervisor: "Ana" }
@@ -175,7 +146,7 @@ test "a saved history keeps its format, and gives the same permit back" {
   permit.attempt(:close(closure_form), :active(WorkForm { supervisor: "Ana" }))
 
   expect json.encode(permit.history) == saved_history
-  expect restore(saved_history) == permit
+  expect restore<Standard>(saved_history) == permit
 }
 
 test "an untimed permit ignores a time and a shift's end, and saves the same history" {
@@ -185,7 +156,7 @@ test "an untimed permit ignores a time and a shift's end, and saves the same his
   }
 
   expect json.encode(permit.history) == saved_history
-  expect json.encode(restore(saved_history).history) == saved_history
+  expect json.encode(restore<Standard>(saved_history).history) == saved_history
 }
 
 test "an untimed permit can't be extended, whatever time and end it's given" {
@@ -196,11 +167,7 @@ test "an untimed permit can't be extended, whatever time and end it's given" {
     ("", "the permit isn't timed; active.supervisor is missing"),
   )
 
-  form: StageForm<Standard> = :active(WorkForm { supervisor })
-  preview = Refusal { unmet: permit.unmet_rules(:extend, form, at, until) }
-  expect "{preview}" == expected
-  permit.attempt(:extend, form, at, until) catch refusal { expect refusal == preview }
-  expect permit == active_permit()
+  expect outcome(edit permit, :extend, :active(WorkForm { supervisor }), at, until) == expected
 }
 
 test "a bad reading is listed for an extension that an untimed permit refuses anyway" {
@@ -218,5 +185,5 @@ test "a saved history that breaks a rule isn't restored" {
     (`"transition":"isolate"`, `"transition":"activate"`),
   )
 
-  expect restore(saved_history.replace(from, to)) fails Refusal { .. }
+  expect restore<Standard>(saved_history.replace(from, to)) fails Refusal { .. }
 }

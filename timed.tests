@@ -1,18 +1,12 @@
 import json
 import ./forms { Fault }
+import ./helpers { closure_form, issue_form, outcome, restore }
 import ./permit { Permit, Refusal, StageForm, Step, Transition }
 
 type TimedPermit = Permit<TimedStandard>
 type TimedForm = StageForm<TimedStandard>
 
-const issue_form: IssueForm = IssueForm {
-  work: "Replace seal",
-  location: "P-101",
-  supervisor: "Ana",
-}
-
 const work_form: WorkForm = WorkForm { supervisor: "Ana" }
-const closure_form: ClosureForm = ClosureForm { is_area_safe: true, supervisor: "Cy" }
 const bare_suspension: SuspensionForm = SuspensionForm { reason: "Gas alarm", supervisor: "Ana" }
 
 fn gas_test(tested_at: Int?) -> GasTest {
@@ -26,25 +20,6 @@ fn isolation(tested_at: Int?) -> TimedForm {
 
 fn retest(tested_at: Int) -> TimedForm {
   :suspended(SuspensionForm { ..bare_suspension, gas_test: gas_test(tested_at) })
-}
-
-// Returns why the permit refused, or else the stage that it moved to. The preview has to agree.
-fn outcome(
-  edit permit: TimedPermit,
-  transition: Transition<TimedStandard>,
-  form: TimedForm,
-  at: Int?,
-  until: Int? = none,
-) -> Text {
-  before = copy permit
-  preview = permit.unmet_rules(transition, form, at, until)
-  permit.attempt(transition, form, at, until) catch refusal {
-    expect refusal.unmet == preview and permit == before
-    return "{refusal}"
-  }
-
-  expect preview == []
-  "{permit.stage}"
 }
 
 fn isolated_at(at: Int) -> TimedPermit {
@@ -138,7 +113,7 @@ test "the earliest and latest times are like any others" {
 
   permit = isolated_at(latest - 7)
   expect outcome(edit permit, :activate, isolation(latest - 7), latest - 7, latest) == "active"
-  expect restore(json.encode(permit.history)) == permit
+  expect restore<TimedStandard>(json.encode(permit.history)) == permit
 }
 
 // Sites have histories like this one on file, so a change that can't read it loses their permits.
@@ -156,27 +131,18 @@ const saved_history: Text = `[{"transition":"isolate","form":{"issued":`
   + `{"transition":{"close":{"is_area_safe":true,"supervisor":"Cy"}},"form":{"suspended":`
   + `{"reason":"Gas alarm","gas_test":{"tested_by":""},"supervisor":"Ana"}},"at":5}]`
 
-fn restore(saved: Str) -> TimedPermit {
-  var permit = TimedPermit.issue()
-  for step in json.decode<List<Step<TimedStandard>>>(saved) {
-    permit.attempt(step.transition, step.form, step.at, step.until)
-  }
-
-  permit
-}
-
 test "a saved timed history keeps its format, and gives the same permit back" {
   expect json.encode(closed_permit().history) == saved_history
-  expect restore(saved_history) == closed_permit()
+  expect restore<TimedStandard>(saved_history) == closed_permit()
 }
 
 test "a saved timed history isn't restored if a shift ends too late, or a step has no time" {
-  expect restore(saved_history.replace("11080", "11081")) fails Refusal {
+  expect restore<TimedStandard>(saved_history.replace("11080", "11081")) fails Refusal {
     unmet: [:time(:past_life)],
   }
 
   at = each(1000, 1060, 1780, 11000, 20000, 5)
-  expect restore(saved_history.replace(`,"at":` + "{at}", "")) fails Refusal {
+  expect restore<TimedStandard>(saved_history.replace(`,"at":` + "{at}", "")) fails Refusal {
     unmet: [:time(:no_time)],
   }
 }
@@ -266,7 +232,7 @@ test "a gas leak stops an extension, but not suspending or closing" {
     each((:suspend, "suspended"), (:close(closure_form), "closed"))
   expect outcome(edit permit, stop, leak, 1531) == stage
   expect permit.history[2].form == leak
-  expect restore(json.encode(permit.history)) == permit
+  expect restore<TimedStandard>(json.encode(permit.history)) == permit
 }
 
 test "an extension needs no readings, but each one that's given has to be within the gas limits" {
@@ -295,8 +261,8 @@ test "a saved history isn't restored if it was extended on a bad reading" {
   var permit = working_permit()
   expect outcome(edit permit, :extend, readings(195, 50), 1530, 1600) == "active"
   saved = json.encode(permit.history)
-  expect restore(saved) == permit
-  expect restore(saved.replace(`"flammable":50`, `"flammable":51`)) fails Refusal {
+  expect restore<TimedStandard>(saved) == permit
+  expect restore<TimedStandard>(saved.replace(`"flammable":50`, `"flammable":51`)) fails Refusal {
     unmet: [:field(Fault { field: "active.flammable", problem: :too_high(51, 50) })],
   }
 }
@@ -324,8 +290,8 @@ test "a saved history with extensions gives the same permit back, unless one cam
     `{"transition":"extend","form":{"active":{"remarks":"","supervisor":"Ana"}},`
       + `"at":1500,"until":1600}`
   )
-  expect restore(saved) == permit
-  expect restore(saved.replace(`"at":1500`, `"at":1540`)) fails Refusal {
+  expect restore<TimedStandard>(saved) == permit
+  expect restore<TimedStandard>(saved.replace(`"at":1500`, `"at":1540`)) fails Refusal {
     unmet: [:time(:shift_over)],
   }
 }

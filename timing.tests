@@ -1,6 +1,7 @@
 import json
 import ./forms { Form, optional, required }
-import ./permit { Permit, Refusal, Stage, StageForm, StageForms, Step, Transition }
+import ./helpers { Action, form_for, outcome, restore, transition_for }
+import ./permit { Permit, Stage, StageForm, StageForms, Step, Transition }
 import ./timed
 
 // A timed site that has the same form at every stage, which can be left blank.
@@ -18,42 +19,32 @@ Yard is StageForms {
   time_limits = TimeLimits { longest_shift: 60, life: 90 }
 }
 
-fn form_for(stage: Stage, sheet: Sheet) -> StageForm<Yard> {
-  match stage {
-    :issued => :issued(sheet)
-    :isolated => :isolated(sheet)
-    :active | :closed => :active(sheet)
-    :suspended => :suspended(sheet)
-  }
-}
-
-// Returns why the permit refused, or else the stage that it moved to.
-fn outcome(
+// The outcome of a request that hands in a blank form for the permit's stage.
+fn ask(
   edit permit: Permit<Yard>,
   transition: Transition<Yard>,
   at: Int?,
   until: Int? = none,
 ) -> Text {
-  form = form_for(permit.stage, Sheet {})
-  permit.attempt(transition, form, at, until) catch refusal { return "{refusal}" }
-  "{permit.stage}"
+  form: StageForm<Yard> = form_for(permit.stage, Sheet {})
+  outcome(edit permit, transition, form, at, until)
 }
 
 test "every request to a timed permit has to give its time" {
   var permit = Permit<Yard>.issue()
   transition: Transition<Yard> = each(:isolate, :suspend, :close(Sheet {}))
-  expect outcome(edit permit, transition, none) == "the time is missing"
+  expect ask(edit permit, transition, none) == "the time is missing"
 }
 
 test "only suspending and closing can be earlier than a step on record" {
   var permit = Permit<Yard>.issue()
-  expect outcome(edit permit, :isolate, 10) == "isolated"
-  expect outcome(edit permit, :suspend, -5) == "suspended"
-  expect outcome(edit permit, :resume, 9) == "the time is earlier than a step on record"
-  expect outcome(edit permit, :resume, 10) == "isolated"
-  expect outcome(edit permit, :close(Sheet {}), 0) == "closed"
+  expect ask(edit permit, :isolate, 10) == "isolated"
+  expect ask(edit permit, :suspend, -5) == "suspended"
+  expect ask(edit permit, :resume, 9) == "the time is earlier than a step on record"
+  expect ask(edit permit, :resume, 10) == "isolated"
+  expect ask(edit permit, :close(Sheet {}), 0) == "closed"
   expect permit.history.map(step => step.at) == [10, -5, 10, 0]
-  expect outcome(edit permit, :isolate, none) == "the permit is closed"
+  expect ask(edit permit, :isolate, none) == "the permit is closed"
 }
 
 fn isolated_at(at: Int) -> Permit<Yard> {
@@ -81,41 +72,39 @@ test "a shift has to be within the site's limits, whether work is starting or re
   )
 
   var permit = isolated_at(10)
-  expect outcome(edit permit, :activate, at, until) == expected
+  expect ask(edit permit, :activate, at, until) == expected
 
   permit = isolated_at(10)
-  expect outcome(edit permit, :activate, 10, 11) == "active"
-  expect outcome(edit permit, :suspend, 10) == "suspended"
-  expect outcome(edit permit, :resume, at, until) == expected
+  expect ask(edit permit, :activate, 10, 11) == "active"
+  expect ask(edit permit, :suspend, 10) == "suspended"
+  expect ask(edit permit, :resume, at, until) == expected
 }
 
 test "a shift's end only counts, and only goes on record, if work is starting" {
   var permit = Permit<Yard>.issue()
-  expect outcome(edit permit, :suspend, 10, 0) == "suspended"
-  expect outcome(edit permit, :resume, 20, 500) == "issued"
-  expect outcome(edit permit, :isolate, 50, 60) == "isolated"
+  expect ask(edit permit, :suspend, 10, 0) == "suspended"
+  expect ask(edit permit, :resume, 20, 500) == "issued"
+  expect ask(edit permit, :isolate, 50, 60) == "isolated"
 
   // The permit's life began with the suspension.
-  expect outcome(edit permit, :activate, 50, 101) == past_life
-  expect outcome(edit permit, :activate, 50, 100) == "active"
-  expect outcome(edit permit, :close(Sheet {}), 500, 0) == "closed"
+  expect ask(edit permit, :activate, 50, 101) == past_life
+  expect ask(edit permit, :activate, 50, 100) == "active"
+  expect ask(edit permit, :close(Sheet {}), 500, 0) == "closed"
   expect permit.history.map(step => step.until) == [none, none, none, 100, none]
 }
 
 test "a request to activate has its shift checked even where it isn't allowed" {
   var permit = Permit<Yard>.issue()
-  expect outcome(edit permit, :activate, 0, 100)
+  expect ask(edit permit, :activate, 0, 100)
     == "that transition isn't allowed while the permit is issued; {too_long}"
 }
 
 test "a shift can be too long for an Int to hold" {
   var permit = isolated_at(Int.min_value())
-  expect outcome(edit permit, :activate, Int.min_value(), Int.max_value())
-    == "{too_long}; {past_life}"
+  expect ask(edit permit, :activate, Int.min_value(), Int.max_value()) == "{too_long}; {past_life}"
 
-  expect outcome(edit permit, :activate, Int.min_value(), Int.min_value() + 1) == "active"
-  expect outcome(edit permit, :extend, Int.min_value(), Int.max_value())
-    == "{too_long}; {past_life}"
+  expect ask(edit permit, :activate, Int.min_value(), Int.min_value() + 1) == "active"
+  expect ask(edit permit, :extend, Int.min_value(), Int.max_value()) == "{too_long}; {past_life}"
 }
 
 fn working_minutes(permit: Permit<Yard>) -> List<Int> {
@@ -125,24 +114,24 @@ fn working_minutes(permit: Permit<Yard>) -> List<Int> {
 test "work may only go on while the permit is active, and in its latest shift" {
   var permit = isolated_at(10)
   expect working_minutes(permit) == [] and permit.shift_end() is none
-  expect outcome(edit permit, :activate, 20, 23) == "active"
+  expect ask(edit permit, :activate, 20, 23) == "active"
   expect working_minutes(permit) == [20, 21, 22] and permit.shift_end() == 23
 
   // A shift that has ended leaves the permit active, so the next one takes a suspension.
-  expect outcome(edit permit, :resume, 30, 32)
+  expect ask(edit permit, :resume, 30, 32)
     == "that transition isn't allowed while the permit is active"
-  expect outcome(edit permit, :suspend, 30, 40) == "suspended"
+  expect ask(edit permit, :suspend, 30, 40) == "suspended"
   expect working_minutes(permit) == [] and permit.shift_end() is none
-  expect outcome(edit permit, :resume, 30, 32) == "active"
+  expect ask(edit permit, :resume, 30, 32) == "active"
   expect working_minutes(permit) == [30, 31] and permit.shift_end() == 32
 
-  expect outcome(edit permit, :close(Sheet {}), 31, 40) == "closed"
+  expect ask(edit permit, :close(Sheet {}), 31, 40) == "closed"
   expect working_minutes(permit) == [] and permit.shift_end() is none
 }
 
 test "a form's ages apply to an extension, and go by its own time" {
   var permit = isolated_at(10)
-  expect outcome(edit permit, :activate, 10, 30) == "active"
+  expect ask(edit permit, :activate, 10, 30) == "active"
   unmet = permit.unmet_rules(:extend, :active(Sheet { read_at: 14 }), 20, 40)
   expect unmet.map(rule => "{rule}") == ["active.read_at is more than 5 minutes old"]
   expect permit.unmet_rules(:extend, :active(Sheet { read_at: 15 }), 20, 40) == []
@@ -150,12 +139,12 @@ test "a form's ages apply to an extension, and go by its own time" {
 
 test "a shift can be extended minute by minute, but only up to the site's longest" {
   var permit = isolated_at(10)
-  expect outcome(edit permit, :activate, 10, 11) == "active"
+  expect ask(edit permit, :activate, 10, 11) == "active"
   for minute in 10..69 {
-    expect outcome(edit permit, :extend, minute, minute + 2) == "active"
+    expect ask(edit permit, :extend, minute, minute + 2) == "active"
   }
 
-  expect outcome(edit permit, :extend, 69, 71) == too_long
+  expect ask(edit permit, :extend, 69, 71) == too_long
   expect working_minutes(permit) == List.filled_by(60, minute => 10 + minute)
 }
 
@@ -177,15 +166,11 @@ test "a site's own limits and ages are the ones that are listed" {
   var permit = Permit<Lab>.issue()
   permit.attempt(:isolate, :issued(Sheet {}), at: 0)
   stale: StageForm<Lab> = :isolated(Samples { sampled_at: [35, 34] })
-  preview = Refusal { unmet: permit.unmet_rules(:activate, stale, at: 40, until: 101) }
-  expect "{preview}" == "{too_long}; {past_life}; isolated.sampled_at[1] is more than 5 minutes old"
-  permit.attempt(:activate, stale, at: 40, until: 101) catch refusal { expect refusal == preview }
-  expect permit.stage == :isolated
+  expect outcome(edit permit, :activate, stale, at: 40, until: 101)
+    == "{too_long}; {past_life}; isolated.sampled_at[1] is more than 5 minutes old"
 
   fresh: StageForm<Lab> = :isolated(Samples { sampled_at: [35, 40] })
-  expect permit.unmet_rules(:activate, fresh, at: 40, until: 90) == []
-  permit.attempt(:activate, fresh, at: 40, until: 90)
-  expect permit.stage == :active
+  expect outcome(edit permit, :activate, fresh, at: 40, until: 90) == "active"
 }
 
 data Round { supervisor: Text = "", h2s: Int? = none }
@@ -210,24 +195,20 @@ test "a site's own rule for extending is listed for that request, and for no oth
   (h2s, if_extending): (Int?, Text) = each(
     (none, "active.h2s is missing"),
     (11, "active.h2s is 11, but must be at most 10"),
-    (10, ""),
+    (10, "active"),
   )
   transition: Transition<Sewer> =
     each(:extend, :suspend, :close(Sheet {}), :isolate, :activate, :resume)
   expected = match transition {
     :extend => if_extending
-    :suspend | :close(_) => ""
+    :suspend => "suspended"
+    :close(_) => "closed"
     :isolate | :activate | :resume => "that transition isn't allowed while the permit is active"
   }
 
   form: StageForm<Sewer> = :active(Round { supervisor: "Ana", h2s })
-  preview = Refusal { unmet: permit.unmet_rules(transition, form, at: 1530, until: 1600) }
-  expect "{preview}" == expected
-  permit.attempt(transition, form, at: 1530, until: 1600) catch refusal {
-    expect refusal == preview
-  }
-
-  expect permit.history.size == if expected.is_empty() { 3 } else { 2 }
+  expect outcome(edit permit, transition, form, at: 1530, until: 1600) == expected
+  expect permit.history.size == if expected is "active" | "suspended" | "closed" { 3 } else { 2 }
 }
 
 data Signing { signed_at: Int? = none }
@@ -244,24 +225,18 @@ Depot is StageForms {
   time_limits = TimeLimits { longest_shift: 720, life: 10080 }
 }
 
-// Suspends a working permit, and returns why it refuses the next request, or else its new stage.
-fn outcome_after_suspension(suspended_at: Int, transition: Transition<Depot>, at: Int) -> Text {
+// A permit that was activated at 1060 until 1540.
+fn suspended_at(at: Int) -> Permit<Depot> {
   var permit = Permit<Depot>.issue()
   permit.attempt(:isolate, :issued(Sheet {}), at: 1000)
   permit.attempt(:activate, :isolated(Sheet {}), at: 1060, until: 1540)
-  permit.attempt(:suspend, :active(Sheet {}), at: suspended_at)
+  permit.attempt(:suspend, :active(Sheet {}), at)
+  permit
+}
 
-  gas_test = timed.GasTest { oxygen: 209, flammable: 0, tested_by: "Bo", tested_at: 1100 }
-  form: StageForm<Depot> =
-    :suspended(timed.SuspensionForm { reason: "Gas alarm", gas_test, supervisor: "Ana" })
-  preview = permit.unmet_rules(transition, form, at, until: 1500)
-  permit.attempt(transition, form, at, until: 1500) catch refusal {
-    expect refusal.unmet == preview
-    return "{refusal}"
-  }
-
-  expect preview == []
-  "{permit.stage}"
+fn retest(tested_at: Int) -> StageForm<Depot> {
+  gas_test = timed.GasTest { oxygen: 209, flammable: 0, tested_by: "Bo", tested_at }
+  :suspended(timed.SuspensionForm { reason: "Gas alarm", gas_test, supervisor: "Ana" })
 }
 
 test "a permit whose suspension was dated far too late can be closed at the true time" {
@@ -271,13 +246,16 @@ test "a permit whose suspension was dated far too late can be closed at the true
     (1105, "closed"),
   )
 
-  expect outcome_after_suspension(110000, :close(Signing { signed_at }), 1105) == expected
+  var permit = suspended_at(110000)
+  expect outcome(edit permit, :close(Signing { signed_at }), retest(1100), 1105, 1500) == expected
 }
 
 test "a reading from the minute of the suspension can close a permit, but can't resume work" {
-  expect outcome_after_suspension(1100, :resume, 1110)
+  var permit = suspended_at(1100)
+  expect outcome(edit permit, :resume, retest(1100), 1110, 1500)
     == "suspended.gas_test.tested_at isn't later than the suspension"
-  expect outcome_after_suspension(1100, :close(Signing { signed_at: 1100 }), 1100) == "closed"
+  expect outcome(edit permit, :close(Signing { signed_at: 1100 }), retest(1100), 1100, 1500)
+    == "closed"
 }
 
 data Vigil {}
@@ -302,8 +280,6 @@ test "many extensions don't slow down a request, or asking whether work may go o
 
   expect permit.shift_end() == 200_001
 }
-
-type Action = isolate | activate | suspend | resume | close | extend
 
 // Each time is drawn as an offset, so that many requests land on or beside a limit.
 type Pick = Int where 0 <= it <= 15
@@ -408,14 +384,7 @@ test "any series of timed requests agrees with a plain model" (requests: List<Re
     until = offset(now, [1, 1, 1, 2, 2, 3, 5, 9, 30, 59, 60, 60, 61, 0, -1], request.until)
     sheet = Sheet { read_at: offset(now, [0, 0, -1, -2, -5, -6, 1], request.read_at) }
     closure = Sheet { read_at: offset(now, [0, 0, -1, -2, -5, -6, 1], request.closed_at) }
-    transition: Transition<Yard> = match action {
-      :isolate => :isolate
-      :activate => :activate
-      :suspend => :suspend
-      :resume => :resume
-      :close => :close(closure)
-      :extend => :extend
-    }
+    transition = transition_for<Yard>(action, closure)
 
     // permit.tests has the model of which transitions are allowed.
     next = permit.next_stage(transition)
@@ -431,7 +400,7 @@ test "any series of timed requests agrees with a plain model" (requests: List<Re
       expected.append(model_age_faults(permit.history, action, :closed, closure, at))
     }
 
-    form = form_for(permit.stage, sheet)
+    form: StageForm<Yard> = form_for(permit.stage, sheet)
     expect permit.unmet_rules(transition, form, at, until).map(rule => "{rule}") == expected
 
     // Closing is only previewed, for the same reason.
@@ -450,10 +419,5 @@ test "any series of timed requests agrees with a plain model" (requests: List<Re
     }
   }
 
-  var restored = Permit<Yard>.issue()
-  for step in json.decode<List<Step<Yard>>>(json.encode(permit.history)) {
-    restored.attempt(step.transition, step.form, step.at, step.until)
-  }
-
-  expect restored == permit
+  expect restore<Yard>(json.encode(permit.history)) == permit
 }
