@@ -1,23 +1,8 @@
 import json
-import ./forms { Form, optional, required }
 import ./helpers { Action, form_for, outcome, restore, transition_for }
-import ./permit { Permit, Stage, StageForm, StageForms, Step, Transition }
+import ./permit { Permit, Stage, StageForm, Step, Transition }
 import ./timed
-
-// A timed site that has the same form at every stage, which can be left blank.
-data Sheet { read_at: Int? = none }
-Sheet is Form { read_at as optional.no_older_than(5) }
-
-data Yard {}
-
-Yard is StageForms {
-  Issued = Sheet
-  Isolated = Sheet
-  Active = Sheet
-  Suspended = Sheet
-  Closed = Sheet
-  time_limits = TimeLimits { longest_shift: 60, life: 90 }
-}
+import ./timed_sites { Depot, Lab, Round, Samples, Sewer, Sheet, Signing, Vigil, Yard }
 
 // The outcome of a request that hands in a blank form for the permit's stage.
 fn ask(
@@ -148,20 +133,6 @@ test "a shift can be extended minute by minute, but only up to the site's longes
   expect working_minutes(permit) == List.filled_by(60, minute => 10 + minute)
 }
 
-data Samples { sampled_at: List<Int> = [] }
-Samples is Form { sampled_at as required.no_older_than(5).for_starting_work() }
-
-data Lab {}
-
-Lab is StageForms {
-  Issued = Sheet
-  Isolated = Samples
-  Active = Sheet
-  Suspended = Sheet
-  Closed = Sheet
-  time_limits = TimeLimits { longest_shift: 60, life: 90 }
-}
-
 test "a site's own limits and ages are the ones that are listed" {
   var permit = Permit<Lab>.issue()
   permit.attempt(:isolate, :issued(Sheet {}), at: 0)
@@ -171,20 +142,6 @@ test "a site's own limits and ages are the ones that are listed" {
 
   fresh: StageForm<Lab> = :isolated(Samples { sampled_at: [35, 40] })
   expect outcome(edit permit, :activate, fresh, at: 40, until: 90) == "active"
-}
-
-data Round { supervisor: Text = "", h2s: Int? = none }
-Round is Form { h2s as required.at_most(10).for_extending() }
-
-data Sewer {}
-
-Sewer is StageForms {
-  Issued = Sheet
-  Isolated = Sheet
-  Active = Round
-  Suspended = Sheet
-  Closed = Sheet
-  time_limits = TimeLimits { longest_shift: 720, life: 10080 }
 }
 
 test "a site's own rule for extending is listed for that request, and for no other" {
@@ -211,21 +168,7 @@ test "a site's own rule for extending is listed for that request, and for no oth
   expect permit.history.size == if expected is "active" | "suspended" | "closed" { 3 } else { 2 }
 }
 
-data Signing { signed_at: Int? = none }
-Signing is Form { signed_at as required.no_older_than(10) }
-
-data Depot {}
-
-Depot is StageForms {
-  Issued = Sheet
-  Isolated = Sheet
-  Active = Sheet
-  Suspended = timed.SuspensionForm
-  Closed = Signing
-  time_limits = TimeLimits { longest_shift: 720, life: 10080 }
-}
-
-// A permit that was activated at 1060 until 1540.
+// A permit that was isolated at 1000, and activated at 1060 until 1540.
 fn suspended_at(at: Int) -> Permit<Depot> {
   var permit = Permit<Depot>.issue()
   permit.attempt(:isolate, :issued(Sheet {}), at: 1000)
@@ -258,17 +201,6 @@ test "a reading from the minute of the suspension can close a permit, but can't 
     == "closed"
 }
 
-data Vigil {}
-
-Vigil is StageForms {
-  Issued = Sheet
-  Isolated = Sheet
-  Active = Sheet
-  Suspended = Sheet
-  Closed = Sheet
-  time_limits = TimeLimits { longest_shift: 1_000_000, life: 1_000_000 }
-}
-
 test "many extensions don't slow down a request, or asking whether work may go on" {
   var permit = Permit<Vigil>.issue()
   permit.attempt(:isolate, :issued(Sheet {}), at: 0)
@@ -295,7 +227,8 @@ type Request {
 
 fn offset(from: Int, offsets: [Int], pick: Pick) -> Int? { from + try offsets.get(pick) }
 
-// The model goes by the ticket's words, and searches the whole history for each request.
+// The model goes by README.md's rules for a timed permit. It shares nothing with the timeline, and
+// searches the whole history for each request.
 fn model_time_faults(
   history: [Step<Yard>],
   action: Action,
