@@ -26,6 +26,7 @@ None.
 - A shift's end on a request that doesn't start work or extend a shift is ignored, and doesn't go on record. The same goes for any time or end that's given to an untimed permit.
 - A suspension with a mistyped time can't be corrected. If it's dated at or past the end of the permit's life, I close that permit and issue another.
 - An untimed site's active form can have a rule for extending, though it never guards anything there. A rule that's both for starting work and for extending stops the build on any stage's form.
+- If a type that does its own checking hides a rule for starting work from the build, that rule still has to be met on a closure form.
 - A required number's default counts as an answer even if it's out of bounds, so `Int? = -1` stops the build too.
 - An optional section that defaults to a blank one, as in `GasTest? = GasTest {}`, has to be filled in or set to none.
 - A section's own defaults go by its own rules. So a default row that would answer its required list stops the build, even if the whole section is only used for starting work or extending.

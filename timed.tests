@@ -216,6 +216,15 @@ test "an extended shift is still at most 720 minutes, and ends before the permit
   expect extend(edit permit, 11040, 11080) == "active"
 }
 
+test "with no time, an extension is still measured from its shift's start, but a new shift isn't" {
+  var permit = working_permit()
+  expect extend(edit permit, none, 1781)
+    == "the time is missing; the shift is longer than 720 minutes"
+
+  permit = isolated_at(1000)
+  expect outcome(edit permit, :activate, isolation(1050), none, 1781) == "the time is missing"
+}
+
 fn readings(oxygen: Int?, flammable: Int?) -> TimedForm {
   :active(WorkForm { ..work_form, oxygen, flammable })
 }
@@ -255,6 +264,36 @@ test "a bad reading is listed in its place, even if the extension is refused any
   expect outcome(edit permit, :extend, :active(WorkForm { flammable: 51 }), 1540, 1600)
     == "the shift is already over; active.flammable is 51, but must be at most 50; "
       + "active.supervisor is missing"
+}
+
+test "asking to activate an active permit isn't taken for an extension" {
+  var permit = working_permit()
+  not_allowed = "that transition isn't allowed while the permit is active"
+  too_long = "the shift is longer than 720 minutes"
+  leak = readings(120, none)
+  expect outcome(edit permit, :activate, leak, 1100, 1820) == not_allowed
+  expect outcome(edit permit, :activate, leak, 1100, 1821) == "{not_allowed}; {too_long}"
+  expect outcome(edit permit, :extend, leak, 1100, 1820)
+    == "{too_long}; active.oxygen is 120, but must be at least 195"
+}
+
+test "a refusal to close lists the time, then the wrong form, then the closure form's faults" {
+  var permit = working_permit()
+  expect outcome(edit permit, :close(ClosureForm {}), :issued(IssueForm {}))
+    == "the time is missing; the form isn't the one for the active stage; "
+      + "closed.is_area_safe is missing; closed.supervisor is missing"
+}
+
+test "a timed history restores as an untimed permit without its times, unless it was extended" {
+  var permit = working_permit()
+  untimed = restore<standard.Standard>(json.encode(permit.history))
+  expect untimed.stage == :active and untimed.shift_end() is none
+  expect untimed.history.map(step => (step.at, step.until)) == [(none, none), (none, none)]
+
+  expect extend(edit permit, 1530, 1600) == "active"
+  expect restore<standard.Standard>(json.encode(permit.history)) fails Refusal {
+    unmet: [:not_timed],
+  }
 }
 
 test "a saved history isn't restored if it was extended on a bad reading" {

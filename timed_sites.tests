@@ -76,3 +76,33 @@ Vigil is StageForms {
   Closed = Sheet
   time_limits = TimeLimits { longest_shift: 1_000_000, life: 1_000_000 }
 }
+
+// This site's active form has an age that's only for extending.
+pub data Recheck { checked_at: Int? = none }
+Recheck is Form { checked_at as required.no_older_than(30).for_extending() }
+
+pub data Tunnel {}
+
+Tunnel is StageForms {
+  Issued = Sheet
+  Isolated = Sheet
+  Active = Recheck
+  Suspended = timed.SuspensionForm
+  Closed = Sheet
+  time_limits = TimeLimits { longest_shift: 720, life: 10080 }
+}
+
+// This site's issue form has an optional time that defaults to a number.
+pub data Gate { entry: Int = 0 }
+Gate is Form { entry as optional.no_older_than(30) }
+
+pub data Quarry {}
+
+Quarry is StageForms {
+  Issued = Gate
+  Isolated = Sheet
+  Active = Sheet
+  Suspended = Sheet
+  Closed = Sheet
+  time_limits = TimeLimits { longest_shift: 720, life: 10080 }
+}

@@ -2,7 +2,9 @@ import json
 import ./helpers { Action, form_for, outcome, restore, transition_for }
 import ./permit { Permit, Stage, StageForm, Step, Transition }
 import ./timed
-import ./timed_sites { Depot, Lab, Round, Samples, Sewer, Sheet, Signing, Vigil, Yard }
+import ./timed_sites {
+  Depot, Gate, Lab, Quarry, Recheck, Round, Samples, Sewer, Sheet, Signing, Tunnel, Vigil, Yard,
+}
 
 // The outcome of a request that hands in a blank form for the permit's stage.
 fn ask(
@@ -177,9 +179,9 @@ fn suspended_at(at: Int) -> Permit<Depot> {
   permit
 }
 
-fn retest(tested_at: Int) -> StageForm<Depot> {
+fn retest(tested_at: Int) -> timed.SuspensionForm {
   gas_test = timed.GasTest { oxygen: 209, flammable: 0, tested_by: "Bo", tested_at }
-  :suspended(timed.SuspensionForm { reason: "Gas alarm", gas_test, supervisor: "Ana" })
+  timed.SuspensionForm { reason: "Gas alarm", gas_test, supervisor: "Ana" }
 }
 
 test "a permit whose suspension was dated far too late can be closed at the true time" {
@@ -190,15 +192,41 @@ test "a permit whose suspension was dated far too late can be closed at the true
   )
 
   var permit = suspended_at(110000)
-  expect outcome(edit permit, :close(Signing { signed_at }), retest(1100), 1105, 1500) == expected
+  expect outcome(edit permit, :close(Signing { signed_at }), :suspended(retest(1100)), 1105, 1500)
+    == expected
 }
 
 test "a reading from the minute of the suspension can close a permit, but can't resume work" {
   var permit = suspended_at(1100)
-  expect outcome(edit permit, :resume, retest(1100), 1110, 1500)
+  expect outcome(edit permit, :resume, :suspended(retest(1100)), 1110, 1500)
     == "suspended.gas_test.tested_at isn't later than the suspension"
-  expect outcome(edit permit, :close(Signing { signed_at: 1100 }), retest(1100), 1100, 1500)
-    == "closed"
+  expect outcome(
+    edit permit,
+    :close(Signing { signed_at: 1100 }),
+    :suspended(retest(1100)),
+    1100,
+    1500,
+  ) == "closed"
+}
+
+test "an age that's for extending has to follow the latest suspension, and doesn't hold one up" {
+  var permit = Permit<Tunnel>.issue()
+  permit.attempt(:isolate, :issued(Sheet {}), at: 1000)
+  permit.attempt(:activate, :isolated(Sheet {}), at: 1060, until: 1540)
+  expect outcome(edit permit, :suspend, :active(Recheck {}), 1100) == "suspended"
+  expect outcome(edit permit, :resume, :suspended(retest(1105)), 1110, 1500) == "active"
+
+  expect outcome(edit permit, :extend, :active(Recheck { checked_at: 1100 }), 1120, 1600)
+    == "active.checked_at isn't later than the suspension"
+  expect outcome(edit permit, :extend, :active(Recheck { checked_at: 1101 }), 1120, 1600)
+    == "active"
+}
+
+test "an optional time that defaults to a number is held to its age, even if it's left out" {
+  var permit = Permit<Quarry>.issue()
+  expect outcome(edit permit, :suspend, :issued(Gate {}), 1000)
+    == "issued.entry is more than 30 minutes old"
+  expect outcome(edit permit, :suspend, :issued(Gate { entry: 970 }), 1000) == "suspended"
 }
 
 test "many extensions don't slow down a request, or asking whether work may go on" {
