@@ -1,8 +1,6 @@
 #!/bin/sh
 # Checks what stops the build where a site writes a type's `faults` itself.
-. test/site.sh
-
-unanswered='`entry` is required, but its default would pass for an answer.'
+. test/build.sh
 
 # A type whose `faults` the site wrote is still a field, and its default goes by what that finds.
 signature='import plant/permit/forms { Fault, Flaw, Rule, RuleKind }
@@ -19,9 +17,9 @@ Signature is Form {
   fn find_field(_kind: RuleKind, _field: Str, edit _seen: List<Text>) -> Text? { none }
 }'
 
-accepts Sheet "$signature
+accepts Issued Sheet "$signature
 $(sheet 'Signature = Signature { name: "" }' required)"
-refuses "$unanswered" Sheet "$signature
+refuses "$unanswered" Issued Sheet "$signature
 $(sheet 'Signature = Signature { name: "Ana" }' required)"
 
 # A type Probe that passes its checking on to a $1 with the default $2. $3 adds to its line.
@@ -49,13 +47,11 @@ unseen="has to pass the build's checks on"
 prefilled='standard.GasTest { oxygen: 209, flammable: 0 }'
 holder=$(sheet 'Probe = Probe {}' required)
 
-stage=Isolated
-refuses "$unseen" Sheet "$(probe standard.GasTest "$prefilled")
+refuses "$unseen" Isolated Sheet "$(probe standard.GasTest "$prefilled")
 $holder"
-refuses "$unseen" Sheet "$(probe timed.GasTest 'timed.GasTest {}')
+refuses "$unseen" Isolated Sheet "$(probe timed.GasTest 'timed.GasTest {}')
 $holder"
-stage=Issued
-refuses "$unseen" Sheet "$(probe Watch 'Watch {}')
+refuses "$unseen" Issued Sheet "$(probe Watch 'Watch {}')
 $holder"
 
 # What README.md says to add to the line of a Probe that holds a $1.
@@ -69,54 +65,56 @@ END
 
 # Leaving out any one of them is refused too, even if nothing inside is wrong.
 for member in has_usable_rules find_flaw find_field; do
-  refuses "$unseen" Sheet "$(probe Text '""' "$(checks Text | grep -v $member)")
+  refuses "$unseen" Issued Sheet "$(probe Text '""' "$(checks Text | grep -v $member)")
 $holder"
 done
 
-# Tries a Probe that has them all, and holds a $1 with the default $2. It's used as the stage's form
-# and as each kind of field. Each time, the rest of the arguments say what has to happen.
-anywhere() {
-  declared=$(probe "$1" "$2" "$(checks "$1")")
-  shift 2
-  "$@" Probe "$declared"
+# anywhere STAGE TYPE DEFAULT accepts
+# anywhere STAGE TYPE DEFAULT refuses REASON
+#
+# Tries a Probe that has them all, and holds a TYPE with its DEFAULT. It's used as the form of STAGE,
+# and as each kind of field on that form.
+anywhere() (
+  stage=$1 declared=$(probe "$2" "$3" "$(checks "$2")")
+  shift 3
+  "$@" $stage Probe "$declared"
   for field in 'Probe = Probe {}' 'Probe? = none' 'List<(Text, Probe)> = []'; do
-    "$@" Sheet "$declared
+    "$@" $stage Sheet "$declared
 $(sheet "$field" required)"
   done
-}
+)
 
 # A form inside is then refused or accepted just as it would be anywhere else.
-stage=Isolated
-anywhere standard.GasTest 'standard.GasTest {}' accepts
-anywhere Watch 'Watch {}' accepts
-anywhere standard.GasTest "$prefilled" refuses '.oxygen` to none.'
-anywhere Text '"Ana"' refuses 'its default would pass for an answer.'
-anywhere timed.GasTest 'timed.GasTest {}' refuses ".tested_at\` has an age, but the site isn't timed."
-anywhere standard.WorkForm 'standard.WorkForm {}' refuses '.oxygen` has a rule for extending'
-stage=Issued
-anywhere Watch 'Watch {}' refuses '.has_fire_watch` has a rule for starting work'
+anywhere Isolated standard.GasTest 'standard.GasTest {}' accepts
+anywhere Isolated Watch 'Watch {}' accepts
+anywhere Isolated standard.GasTest "$prefilled" refuses '.oxygen` to none.'
+anywhere Isolated Text '"Ana"' refuses 'its default would pass for an answer.'
+anywhere Isolated timed.GasTest 'timed.GasTest {}' \
+  refuses ".tested_at\` has an age, but the site isn't timed."
+anywhere Isolated standard.WorkForm 'standard.WorkForm {}' refuses '.oxygen` has a rule for extending'
+anywhere Issued Watch 'Watch {}' refuses '.has_fire_watch` has a rule for starting work'
 
 # So is a default that the enclosing form gives it.
-stage=Isolated
-refuses 'Default `entry.oxygen` to none.' Sheet "$(probe standard.GasTest 'standard.GasTest {}' "$(checks standard.GasTest)")
+refuses 'Default `entry.oxygen` to none.' \
+  Isolated Sheet "$(probe standard.GasTest 'standard.GasTest {}' "$(checks standard.GasTest)")
 $(sheet "Probe = Probe { inner: $prefilled }" required)"
 
 watched=$(probe Watch 'Watch {}' "$(checks Watch)")
-refuses 'Default `entry` to [].' Sheet "$watched
+refuses 'Default `entry` to [].' Isolated Sheet "$watched
 $(sheet 'List<Probe> = [Probe {}]' required)"
-accepts Sheet "$watched
+accepts Isolated Sheet "$watched
 $(sheet 'List<Probe> = [Probe {}]' 'required.for_starting_work()')"
 
 # A generic type's own default is checked once it's used.
 generic=$(probe standard.GasTest "$prefilled" "$(checks standard.GasTest)" \
   | sed 's/^data Probe {/data Probe<T: Owned> { note: T? = none,/; s/^Probe is/Probe<T: Owned> is/
     s/(Probe {}/(Probe<T> {}/')
-refuses 'Default `probe.oxygen` to none.' 'Probe<Int>' "$generic"
-refuses 'Default `probe.oxygen` to none.' Sheet "$generic
+refuses 'Default `probe.oxygen` to none.' Isolated 'Probe<Int>' "$generic"
+refuses 'Default `probe.oxygen` to none.' Isolated Sheet "$generic
 $(sheet 'List<Probe<Int>?> = []' required)"
 
 # One that says it's a section can't be optional unless it can be left out.
 refuses "\`entry\` is declared optional, but can't be left out." \
-  Sheet "$(probe standard.GasTest 'standard.GasTest {}' "$(checks standard.GasTest)
+  Isolated Sheet "$(probe standard.GasTest 'standard.GasTest {}' "$(checks standard.GasTest)
   is_section = true")
 $(sheet 'Probe = Probe {}' optional)"

@@ -2,50 +2,16 @@
 # Releases programs that have long forms of their own. A site's release proves the package's claims
 # again for its forms wherever it relies on them, so a proof that only copes with short forms would
 # stop the site from shipping. The longest proofs take over a minute, so slow/release.sh runs those.
-set -eu
+. test/site.sh
 
-package=$PWD
-site=$(mktemp -d)
-trap 'rm -rf "$site"' EXIT
-cd "$site"
-cp "$package/package.stet" .
-stet add "$package" plant/permit > log 2>&1 || { cat log; exit 1; }
-mkdir src
-
-limits= at=
-
-# Releases a program that has the declarations $2, and hands in a blank Sheet as its issue form.
-# That has to be refused for $1 unmet rules. For a timed site, $limits and $at add to the program.
+# Releases a program that has the declarations $2, and checks that an untouched Sheet has $1 unmet
+# rules. The site is timed if $3 gives its limits.
 releases() {
-  cat > src/main.stet <<END
-import plant/permit { Permit, StageForms }
-import plant/permit/standard
-
-$2
-
-pub data Signoff { supervisor: Text = "" }
-
-pub data Site {}
-
-Site is StageForms {
-  Issued = Sheet
-  Isolated = standard.IsolationForm
-  Active = standard.WorkForm
-  Suspended = standard.SuspensionForm
-  Closed = standard.ClosureForm
-  $limits
-}
-
-fn main() {
-  var permit = Permit<Site>.issue()
-  permit.attempt(:isolate, :issued(Sheet {})$at) catch refusal {
-    Console.print("{refusal.unmet.size}")
-  }
-}
-END
-  { stet check --fix && stet release; } > log 2>&1 || { cat src/main.stet log; exit 1; }
-  unmet=$(out/main)
-  [ "$unmet" = "$1" ] || { echo "Expected $1 unmet rules, and got: $unmet"; exit 1; }
+  write_counting_program "$2
+pub data Signoff { supervisor: Text = \"\" }" "${3:-}"
+  run stet check --fix
+  run stet release
+  finds_unmet "$1"
 }
 
 # Prints $1 blank fields, which take each kind in turn. Each has one unmet rule.
@@ -74,18 +40,14 @@ claim='pub fn isolate(edit permit: Permit<Site>, sheet: Sheet) {
 
 # Releases a timed site whose form has $1 fields. Each number and gas test among them has an age.
 releases_timed() {
-  limits='time_limits = timing.TimeLimits { longest_shift: 60, life: 90 }' at=', at: 0'
-  releases "$1" "import plant/permit/forms { Form, required }
-import plant/permit/timed
-import plant/permit/timing
-$(echo "$claim" | sed "s/:issued(sheet)/&$at/")
+  releases "$1" "import plant/permit/timed
+$(echo "$claim" | sed "s/:issued(sheet)/&, at: 0/")
 pub data Sheet {
 $(fields "$1" | sed 's/standard.GasTest/timed.GasTest/')
 }
 Sheet is Form {
 $(seq -f '  answer_%g as required.no_older_than(30)' 1 8 "$1")
-}"
-  limits= at=
+}" "$(timed 60 90)"
 }
 
 if [ "${1:-}" = longest ]; then

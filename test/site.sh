@@ -1,75 +1,87 @@
-# Sourced by the scripts that check what stops a site's build. It makes a site, and moves to it.
+# Sourced by each script here, to try the package as a site would. It makes a scratch project that
+# has the package, and moves to it.
 set -eu
 
 package=$PWD
-site=$(mktemp -d)
-trap 'rm -rf "$site"' EXIT
-cd "$site"
-cp "$package/package.stet" .
-stet add "$package" plant/permit > log 2>&1 || { cat log; exit 1; }
+scratch=$(mktemp -d)
+log=$scratch/log
+trap 'rm -rf "$scratch"' EXIT
 
-stage=Issued
-limits=
+# Ends the script with the message $1, the program, and what the last command printed.
+fail() {
+  echo "$1"
+  if [ -f src/main.stet ]; then cat src/main.stet; fi
+  cat "$log"
+  exit 1
+}
 
-# Builds a program that has the declarations $2, and hands in a $1 as the form of $stage. $3 is an
-# extra line for its main, and $limits is one for its site.
-build() {
-  case $stage in
-    Closed) request=":close($1 {}), :issued(standard.IssueForm {})" ;;
-    *) request=":suspend, :$(echo "$stage" | tr A-Z a-z)($1 {})" ;;
-  esac
+# Runs a command that has to succeed.
+run() { "$@" > "$log" 2>&1 || fail "This should have worked: $*"; }
 
-  cat > main.stet <<END
+# Makes the project $1 in the scratch folder, and adds the package to it.
+new_project() (
+  mkdir "$scratch/$1"
+  cd "$scratch/$1"
+  cp "$package/package.stet" .
+  run stet add "$package" plant/permit
+)
+
+lower() { echo "$1" | tr A-Z a-z; }
+
+# The line that makes a site timed, with shifts of $1 and a life of $2.
+timed() { echo "time_limits = timing.TimeLimits { longest_shift: $1, life: $2 }"; }
+
+# write_program STAGE FORM DECLARATIONS LIMITS REQUESTS
+#
+# The site has FORM at STAGE, and the standard forms at the others. LIMITS is a line from `timed`,
+# or is empty. REQUESTS is the rest of main, which begins with a new `permit`.
+write_program() {
+  cat > src/main.stet <<END
 import plant/permit { Permit, StageForms }
 import plant/permit/forms { Form, optional, required }
 import plant/permit/standard
 import plant/permit/timing
 
-$2
+$3
 
-data Site {}
+pub data Site {}
 
 Site is StageForms {
-$(form_at Issued IssueForm "$1")
-$(form_at Isolated IsolationForm "$1")
-$(form_at Active WorkForm "$1")
-$(form_at Suspended SuspensionForm "$1")
-$(form_at Closed ClosureForm "$1")
-  $limits
+$(form_line Issued IssueForm "$1" "$2")
+$(form_line Isolated IsolationForm "$1" "$2")
+$(form_line Active WorkForm "$1" "$2")
+$(form_line Suspended SuspensionForm "$1" "$2")
+$(form_line Closed ClosureForm "$1" "$2")
+  $4
 }
 
 fn main() {
   var permit = Permit<Site>.issue()
-  permit.attempt($request)
-  ${3:-}
+  $5
 }
 END
-  stet build main.stet --dev -o main > log 2>&1
 }
 
-# The line that gives the stage $1 the standard form $2, or the form $3 if it's $stage.
-form_at() {
-  if [ "$1" = "$stage" ]; then echo "  $1 = $3"; else echo "  $1 = standard.$2"; fi
+# The line that gives the stage $1 the standard form $2, or the form $4 if that stage is $3.
+form_line() {
+  if [ "$1" = "$3" ]; then echo "  $1 = $4"; else echo "  $1 = standard.$2"; fi
 }
 
-fail() {
-  echo "$1"
-  cat main.stet log
-  exit 1
+# Writes a program that hands in an untouched Sheet as its issue form, and prints how many rules are
+# unmet. It has the declarations $1, and the site is timed if $2 gives its limits.
+write_counting_program() {
+  write_program Issued Sheet "$1" "${2:-}" \
+    "permit.attempt(:isolate, :issued(Sheet {})${2:+, at: 0}) catch refusal {
+    Console.print(\"{refusal.unmet.size}\")
+  }"
 }
 
-accepts() {
-  build "$@" || fail "This should have been built:"
+# Checks that the release of such a program finds $1 unmet rules.
+finds_unmet() {
+  run out/main
+  [ "$(cat "$log")" = "$1" ] || fail "This should have found $1 unmet rules:"
 }
 
-refuses() {
-  reason=$1
-  shift
-  if build "$@"; then fail "This should have stopped the build:"; fi
-  grep -qF -- "$reason" log || fail "This should have been refused with: $reason"
-}
-
-# A form whose one field has the type $1 and the rule $2.
-sheet() {
-  printf 'data Sheet { entry: %s }\nSheet is Form { entry as %s }\n' "$1" "$2"
-}
+new_project site
+cd "$scratch/site"
+mkdir src
