@@ -137,7 +137,7 @@ pub type Permit<Site: StageForms> {
 }
   // Every form on record met its rules, and those for starting work or extending if it did that.
   claim every index, step in @history {
-    step.form.meets_rules_at(
+    step.form.meets_rules(
       starts_work: step.starts_work(stage_after(@history, index + 1)),
       times: times_of_step(@history, index),
     )
@@ -199,7 +199,7 @@ pub fn Permit.attempt(
   at: Int? = none,
   until: Int? = none,
 ) fails Refusal {
-  claim succeeds == (old self).may_take_at(old transition, old form, at, until)
+  claim succeeds == (old self).may_take(old transition, old form, at, until)
   claim if fails { identical(self, old self) }
   claim if fails Refusal { unmet } {
     unmet == (old self).unmet_rules(old transition, old form, at, until)
@@ -221,10 +221,7 @@ pub fn Permit.attempt(
 
   // However it's asked for, work never starts or resumes on a form that breaks any rule.
   claim if @stage is :active and old @stage is not :active {
-    (old form).meets_rules_at(
-      starts_work: true,
-      times: (old self).request_times(old transition, at),
-    )
+    (old form).meets_rules(starts_work: true, times: (old self).request_times(old transition, at))
   }
 
   // No transition gets a suspended permit to any other open stage.
@@ -257,9 +254,9 @@ pub fn Permit.unmet_rules(
   at: Int? = none,
   until: Int? = none,
 ) -> List<Unmet> {
-  claim result.is_empty() == @may_take_at(transition, form, at, until)
+  claim result.is_empty() == @may_take(transition, form, at, until)
   claim every rule: Unmet {
-    result.has(rule) == @is_unmet_at(transition, form, at, until, rule)
+    result.has(rule) == @is_unmet(transition, form, at, until, rule)
   }
 
   claim has_no_repeats(result)
@@ -400,21 +397,7 @@ Refusal is Shown {
 
 // The claims above are written in terms of these definitions, which are never compiled.
 
-// For a request that gives no time, as an untimed site's don't.
-pub spec fn Permit.may_take(self, transition: Transition<Site>, form: StageForm<Site>) -> Bool {
-  @may_take_at(transition, form, none, none)
-}
-
-pub spec fn Permit.is_unmet(
-  self,
-  transition: Transition<Site>,
-  form: StageForm<Site>,
-  rule: Unmet,
-) -> Bool {
-  @is_unmet_at(transition, form, none, none, rule)
-}
-
-pub spec fn Permit.may_take_at(
+pub spec fn Permit.may_take(
   self,
   transition: Transition<Site>,
   form: StageForm<Site>,
@@ -428,13 +411,13 @@ pub spec fn Permit.may_take_at(
       transition is not :extend
     })
     and is_form_for(form, @stage)
-    and form.meets_rules_at(@is_start_request(transition), @request_times(transition, at))
+    and form.meets_rules(@is_start_request(transition), @request_times(transition, at))
     and if transition is :close(closure) {
       closure.meets(form_rule(true, @request_times(transition, at)))
     }
 }
 
-pub spec fn Permit.is_unmet_at(
+pub spec fn Permit.is_unmet(
   self,
   transition: Transition<Site>,
   form: StageForm<Site>,
@@ -583,14 +566,7 @@ pub spec fn is_form_for<Site: StageForms>(form: StageForm<Site>, stage: Stage) -
   }
 }
 
-// Whether it meets all of its rules, including those for starting work or extending, but not ages.
-pub spec fn StageForm.is_complete(self) -> Bool { @meets_rules(starts_work: true) }
-
-pub spec fn StageForm.meets_rules(self, starts_work: Bool) -> Bool {
-  @meets_rules_at(starts_work, RequestTimes {})
-}
-
-pub spec fn StageForm.meets_rules_at(self, starts_work: Bool, times: RequestTimes) -> Bool {
+pub spec fn StageForm.meets_rules(self, starts_work: Bool, times: RequestTimes) -> Bool {
   match self {
     :issued(form) => form.meets(form_rule(starts_work, times))
     :isolated(form) => form.meets(form_rule(starts_work, times))

@@ -42,7 +42,7 @@ pub fn work_is_safe(
   }
 
   // Refusing everything would be safe too, so this says that work can start and resume.
-  claim if is_filled_in(form) {
+  claim if is_filled_in_and_safe(form) {
     match (transition, form) {
       (:activate, :isolated(_)) if old permit.stage is :isolated => permit.stage is :active
       (:resume, :suspended(_)) if old permit.suspended_from is some(:active) =>
@@ -56,13 +56,14 @@ pub fn work_is_safe(
 
 // Each standard form asks for just what's written here, no less and no more.
 pub proof fn standard_forms_are_checked(form: StageForm<Standard>, closure: standard.ClosureForm) {
-  claim form.faults().is_empty() == is_filled_in(form)
+  claim form.faults().is_empty() == is_filled_in_and_safe(form)
   claim form.faults(starts_work: false).is_empty() == is_signed_off(form)
   claim find_faults(closure, "closed").is_empty()
     == (closure.is_area_safe and not is_blank_text(closure.supervisor))
 }
 
-spec fn is_filled_in(form: StageForm<Standard>) -> Bool {
+// Whether a form has its required fields, and each gas reading on it is within the limits.
+spec fn is_filled_in_and_safe(form: StageForm<Standard>) -> Bool {
   match form {
     :issued(issue) => not is_blank_text(issue.work)
       and not is_blank_text(issue.location)
@@ -94,13 +95,9 @@ spec fn is_safe(gas_test: standard.GasTest) -> Bool {
     and 0 <= flammable <= 50
 }
 
-// A supervisor's name is all that it takes to stop work, whatever the readings are.
-pub fn work_can_always_stop(edit permit: Permit<Standard>, form: standard.WorkForm) {
-  claim if old permit.stage is :active and not is_blank_text(form.supervisor) {
-    succeeds and permit.stage is :suspended
-  }
-
-  permit.attempt(:suspend, :active(form))
+spec fn shows_no_bad_air(form: standard.WorkForm) -> Bool {
+  (if form.oxygen is some(oxygen) { 195 <= oxygen <= 235 })
+    and if form.flammable is some(flammable) { 0 <= flammable <= 50 }
 }
 
 // Nobody has to make up a reading or an isolation point to suspend or close a permit, and what they
@@ -125,7 +122,7 @@ pub fn permit_can_always_stop(
 // Whether a form has all that it needs apart from its readings and isolation points.
 spec fn is_signed_off(form: StageForm<Standard>) -> Bool {
   match form {
-    :issued(_) => is_filled_in(form)
+    :issued(_) => is_filled_in_and_safe(form)
     :isolated(isolation) => not is_blank_text(isolation.supervisor)
     :active(work) => not is_blank_text(work.supervisor)
     :suspended(suspension) =>
@@ -279,7 +276,7 @@ pub fn assorted_forms_gate_a_permit(
   transition: Transition<Assorted>,
   form: StageForm<Assorted>,
 ) {
-  claim succeeds == (old permit).may_take(transition, form)
+  claim succeeds == (old permit).may_take(transition, form, none, none)
 
   permit.attempt(transition, form)
 }

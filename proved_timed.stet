@@ -87,11 +87,6 @@ pub proof fn work_never_goes_on_in_bad_air(permit: Permit<TimedStandard>) {
   }
 }
 
-spec fn shows_no_bad_air(form: standard.WorkForm) -> Bool {
-  (if form.oxygen is some(oxygen) { 195 <= oxygen <= 235 })
-    and if form.flammable is some(flammable) { 0 <= flammable <= 50 }
-}
-
 // A shift that's still going can be extended up to the site's limits. That takes a supervisor's
 // name and no bad reading, but doesn't take a gas test.
 pub fn shift_extends_within_limits(
@@ -131,7 +126,7 @@ spec fn is_safe_start(
     :issued(_) | :active(_) => return false
   }
 
-  is_filled_in(without_time(form))
+  is_filled_in_and_safe(without_time(form))
     and start < end <= start + 720
     and history.get(0)?.at is some(first)
     and end <= first + 10080
@@ -198,7 +193,7 @@ spec fn readings_of(test: timed.GasTest) -> standard.GasTest {
 pub proof fn timed_work_is_isolated(permit: Permit<TimedStandard>) {
   claim if permit.stage is :active {
     any step in permit.history {
-      step.form is :isolated(_) and is_filled_in(without_time(step.form))
+      step.form is :isolated(_) and is_filled_in_and_safe(without_time(step.form))
     }
   }
 }
@@ -320,7 +315,7 @@ pub fn sampling_gates_a_permit(
   at: Int?,
   until: Int?,
 ) {
-  claim succeeds == (old permit).may_take_at(transition, form, at, until)
+  claim succeeds == (old permit).may_take(transition, form, at, until)
 
   permit.attempt(transition, form, at, until)
 }
