@@ -16,15 +16,17 @@ import unicode
 
 part proofs/forms
 
-// Where a request stands in its permit's time. With neither time, ages aren't checked.
-pub data RequestTimes {
+// What a request to a permit is for. To stop is to suspend or close.
+pub type Purpose = start_work | extend | stop | other
+
+// What a form's rules need to know of the request that it's handed in for.
+pub data Request {
+  purpose: Purpose,
+  // A reading's age is held against whichever of these two times there are.
   now: Int? = none,
   // If the permit has been suspended, the greatest time on record as of its latest suspension.
-  // A request to suspend or close has none.
+  // A request to stop has none.
   suspended_at: Int? = none,
-  // Whether it asks to extend the shift. A form that's checked on its own has no request to say, so
-  // its rules for extending apply whenever those for starting work do.
-  extends_shift: Bool? = none,
 }
 
 // What a form asks of one field. Both bounds are inclusive, and so is `max_age`.
@@ -35,11 +37,9 @@ pub data Rule {
   max_age: Int? = none,
   is_for_starting_work: Bool = false,
   is_for_extending: Bool = false,
-  // Whether the request that's being checked would start work. A form doesn't declare this, but
-  // hands it down with each field's rule, so it also passes through a `faults` that a site wrote.
-  starts_work: Bool = true,
-  // These are handed down in the same way.
-  times: RequestTimes = RequestTimes {},
+  // A form doesn't declare this. It's handed down with each field's rule, so that it also passes
+  // through a `faults` that a site wrote. It's none for a form that's checked on its own.
+  request: Request? = none,
 }
 
 pub const required: Rule = Rule { is_required: true }
@@ -107,20 +107,23 @@ pub fn Rule.for_extending(self) -> Rule {
 }
 
 // The rule that a whole form is checked by.
-pub fn form_rule(starts_work: Bool, times: RequestTimes = RequestTimes {}) -> Rule {
-  Rule { ..required, starts_work, times }
-}
+pub fn form_rule(request: Request?) -> Rule { Rule { ..required, request } }
 
 // The rule for a field of a form that's being checked by this one. A field that declares no rule is
 // required, so that forgetting one can't let a blank through.
 fn Rule.for_part(self, declared: Rule?) -> Rule {
-  Rule { ..(declared else required), starts_work: @starts_work, times: @times }
+  Rule { ..(declared else required), request: @request }
 }
 
 fn Rule.applies(self) -> Bool {
-  // A long form's proof is slower if the request's times are looked at for every field.
-  (@starts_work or not @is_for_starting_work)
-    and (not @is_for_extending or (@times.extends_shift else @starts_work))
+  // A long form's proof is slower if the request is looked at for every field.
+  (not @is_for_starting_work or @is_checked_for(:start_work))
+    and (not @is_for_extending or @is_checked_for(:extend))
+}
+
+// A form that's checked on its own is checked for every purpose.
+fn Rule.is_checked_for(self, purpose: Purpose) -> Bool {
+  if @request is some(request) { request.purpose == purpose } else { true }
 }
 
 pub type Problem =
@@ -208,25 +211,31 @@ pub trait Form reads, builds {
   spec has_fault(self, rule: Rule, field: [u8], fault: Fault) -> Bool
 }
 
-// Lists every rule that a form doesn't meet, in the order of its fields. Each path starts with
-// `name`. The rules for starting work are left out if `starts_work` is false. So are those for
-// extending, unless a request's `times` say otherwise. Without those, ages are left unchecked.
-pub fn find_faults<F: Form>(
-  form: F,
-  name: Str,
-  starts_work: Bool = true,
-  times: RequestTimes = RequestTimes {},
-) -> List<Fault> {
-  claim result.is_empty() == form.meets(form_rule(starts_work, times))
+// Lists every rule that a form on its own doesn't meet, in the order of its fields. Each path
+// starts with `name`. Ages are left unchecked, and if `starts_work` is false, so are the rules for
+// starting work and for extending.
+pub fn find_faults<F: Form>(form: F, name: Str, starts_work: Bool = true) -> List<Fault> {
+  spec rule = form_rule(if starts_work { none } else { Request { purpose: :other } })
+  claim result.is_empty() == form.meets(rule)
+  claim every fault: Fault { result.has(fault) == form.has_fault(rule, name, fault) }
+  claim has_no_repeats(result)
+  claim every fault in result { is_within(fault.field, name) }
+
+  find_faults_for(form, name, if starts_work { none } else { Request { purpose: :other } })
+}
+
+// The same, but for the rules that apply to a request.
+internal fn find_faults_for<F: Form>(form: F, name: Str, request: Request?) -> List<Fault> {
+  claim result.is_empty() == form.meets(form_rule(request))
   claim every fault: Fault {
-    result.has(fault) == form.has_fault(form_rule(starts_work, times), name, fault)
+    result.has(fault) == form.has_fault(form_rule(request), name, fault)
   }
 
   claim has_no_repeats(result)
   claim every fault in result { is_within(fault.field, name) }
 
   _ = F.has_usable_rules  // For a generic type, the build only works it out if it's named.
-  form.faults(form_rule(starts_work, times), name)
+  form.faults(form_rule(request), name)
 }
 
 // The `has_usable_rules` of a type with its own `faults`. It stops the build if `untouched`, which
@@ -250,7 +259,7 @@ every record of Form is Form {
   has_usable_rules = check_rules<Self>()
 
   fn faults(self, rule: Rule, field: Str) -> List<Fault> {
-    _ = Self.has_usable_rules  // As in `find_faults`, which a site's own `faults` doesn't call.
+    _ = Self.has_usable_rules  // As in `find_faults_for`, which a site's own `faults` doesn't call.
 
     var found = List<Fault>()
     spec var names: List<[u8]> = []
@@ -341,7 +350,7 @@ fn faults_that_apply<F: Form>(value: F, rule: Rule, field: Str) -> List<Fault> {
   claim has_no_repeats(result)
   claim every fault in result { is_within(fault.field, field) }
 
-  _ = F.has_usable_rules  // As in `find_faults`.
+  _ = F.has_usable_rules  // As in `find_faults_for`.
   if rule.applies() { value.faults(rule, field) } else { [] }
 }
 
@@ -402,13 +411,20 @@ fn check_rules<R: record of Form>() -> Bool {
   true
 }
 
-// A default that's blank by all of its rules can still be an answer when only some of them apply.
+// A default that's blank by all of its rules can still be an answer when only some of them apply,
+// so this tries each set of rules that a form can be checked by. The first is that of a form on its
+// own, which has them all. A request to stop has the same rules as the last.
 fn find_flaw_on_any_request(value: any Form, declared: Rule, field: Str) -> Flaw? {
-  for starts_work in [true, false] {
-    for extends_shift in [true, false] {
-      rule = form_rule(starts_work, RequestTimes { extends_shift }).for_part(declared)
-      if rule.applies() and value.find_flaw(rule, field) is some(flaw) { return flaw }
-    }
+  requests: [Request?; 4] = [
+    none,
+    Request { purpose: :start_work },
+    Request { purpose: :extend },
+    Request { purpose: :other },
+  ]
+
+  for request in requests {
+    rule = form_rule(request).for_part(declared)
+    if rule.applies() and value.find_flaw(rule, field) is some(flaw) { return flaw }
   }
 
   none
@@ -529,12 +545,12 @@ Int is Form {
     }
 
     max_age = rule.max_age else return found
-    if rule.times.now is some(now) {
+    if rule.request?.now is some(now) {
       if self > now { found.push(Fault { field, problem: :in_future }) }
       if i128(now) - self > max_age { found.push(Fault { field, problem: :too_old(max_age) }) }
     }
 
-    if rule.times.suspended_at is some(suspended_at) and self <= suspended_at {
+    if rule.request?.suspended_at is some(suspended_at) and self <= suspended_at {
       found.push(Fault { field, problem: :not_after_suspension })
     }
 
@@ -547,8 +563,8 @@ Int is Form {
   spec fn meets(self, rule: Rule) -> Bool {
     (rule.low else self) <= self <= (rule.high else self)
       and if rule.max_age is some(max_age) {
-        (if rule.times.now is some(now) { now - max_age <= self <= now })
-          and if rule.times.suspended_at is some(suspended_at) { self > suspended_at }
+        (if rule.request?.now is some(now) { now - max_age <= self <= now })
+          and if rule.request?.suspended_at is some(suspended_at) { self > suspended_at }
       }
   }
 
@@ -557,11 +573,11 @@ Int is Form {
       :missing => false
       :too_low(found, low) => found == self and rule.low == low and self < low
       :too_high(found, high) => found == self and rule.high == high and self > high
-      :in_future => rule.max_age is not none and rule.times.now is some(now) and self > now
+      :in_future => rule.max_age is not none and rule.request?.now is some(now) and self > now
       :too_old(max_age) =>
-        rule.max_age == max_age and rule.times.now is some(now) and self < now - max_age
+        rule.max_age == max_age and rule.request?.now is some(now) and self < now - max_age
       :not_after_suspension => rule.max_age is not none
-        and rule.times.suspended_at is some(suspended_at)
+        and rule.request?.suspended_at is some(suspended_at)
         and self <= suspended_at
     }
   }

@@ -213,8 +213,8 @@ test "a rule for extending covers all that's inside its field, and is checked by
   ]
 
   expect messages(form, starts_work: false) == ["form.0.signer is missing"]
-  expect find_faults(form, "form", false, RequestTimes { extends_shift: true }).size == 4
-  expect find_faults(form, "form", true, RequestTimes { extends_shift: false }).size == 1
+  expect find_faults_for(form, "form", Request { purpose: :extend }).size == 4
+  expect find_faults_for(form, "form", Request { purpose: :start_work }).size == 1
 }
 
 data Samples { taken_at: Int? = none, retaken_at: List<Int> = [], count: Int? = none }
@@ -226,7 +226,8 @@ Samples is Form {
 }
 
 fn messages_at(form: any Form, now: Int, suspended_at: Int? = none) -> List<Text> {
-  find_faults(form, "form", times: RequestTimes { now, suspended_at }).map(fault => "{fault}")
+  request = Request { purpose: :start_work, now, suspended_at }
+  find_faults_for(form, "form", request).map(fault => "{fault}")
 }
 
 test "a reading can be from the request's minute, or as old as its limit" {
@@ -255,7 +256,7 @@ test "an age applies to each item of a list, at any depth, and can be for starti
   expect messages_at(form, 100)
     == ["form.0.retaken_at[0] is more than 0 minutes old", "form.0.retaken_at[2] is in the future"]
 
-  expect find_faults(form, "form", starts_work: false, times: RequestTimes { now: 100 }) == []
+  expect find_faults_for(form, "form", Request { purpose: :other, now: 100 }) == []
 }
 
 test "a form that's checked on its own has its ages left unchecked" {

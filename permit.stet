@@ -11,8 +11,8 @@ must only panic explicitly
 
 import json { Json }
 import type_parts { Refused }
-import ./forms { Fault, Form, RequestTimes, find_faults, form_rule, has_no_repeats }
-import ./timing { Purpose, TimeFault, TimeLimits, Timeline }
+import ./forms { Fault, Form, Purpose, Request, find_faults_for, form_rule, has_no_repeats }
+import ./timing { TimeFault, TimeLimits, Timeline }
 
 pub type Stage = issued | isolated | active | suspended | closed
 
@@ -136,18 +136,13 @@ pub type Permit<Site: StageForms> {
   pub readonly timeline: Timeline,
 }
   // Every form on record met its rules, and those for starting work or extending if it did that.
-  claim every index, step in @history {
-    step.form.meets_rules(
-      starts_work: step.starts_work(stage_after(@history, index + 1)),
-      times: times_of_step(@history, index),
-    )
-  }
+  claim every index, step in @history { step.form.meets_rules(request_of_step(@history, index)) }
 
   // The history accounts for the stage: each step was one that the permit could take from where the
   // earlier ones had left it.
   claim @stage == stage_after(@history, @history.size)
   claim every index, step in @history {
-    step.is_valid_at(stage_after(@history, index), times_of_step(@history, index))
+    step.is_valid_at(stage_after(@history, index), request_of_step(@history, index))
   }
 
   // The same goes for its times.
@@ -165,8 +160,9 @@ pub type Permit<Site: StageForms> {
   // Work never starts, or stands ready to resume, without an isolation that met all of its rules.
   claim if @stage is :active or @suspended_from is some(:active) {
     any index, step in @history {
-      step.form is :isolated(isolation)
-        and isolation.meets(form_rule(true, times_of_step(@history, index)))
+      step.transition is :activate
+        and step.form is :isolated(isolation)
+        and isolation.meets(form_rule(request_of_step(@history, index)))
     }
   }
 
@@ -221,7 +217,7 @@ pub fn Permit.attempt(
 
   // However it's asked for, work never starts or resumes on a form that breaks any rule.
   claim if @stage is :active and old @stage is not :active {
-    (old form).meets_rules(starts_work: true, times: (old self).request_times(old transition, at))
+    (old form).meets_rules(request_after<Site>(old @timeline, :start_work, at))
   }
 
   // No transition gets a suspended permit to any other open stage.
@@ -263,18 +259,18 @@ pub fn Permit.unmet_rules(
 
   if @stage is :closed { return [:already_closed] }
 
+  request = @request(transition, at)
   var unmet = List<Unmet>()
   if @next_stage(transition) is none { unmet.push(:not_allowed(@stage)) }
   if Site.time_limits is some(limits) {
-    time_faults = @timeline.faults(limits, @purpose(transition), at, until)
+    time_faults = @timeline.faults(limits, request.purpose, at, until)
     unmet.append(time_faults.map(fault => Unmet.time(fault)))
-  } else if transition is :extend {
+  } else if request.purpose is :extend {
     unmet.push(:not_timed)
   }
 
-  times = @request_times(transition, at)
   if form.stage() == @stage {
-    unmet.append(as_unmet(form.faults(@would_start_work(transition), times)))
+    unmet.append(as_unmet(form.faults(request)))
   } else {
     unmet.push(:wrong_form(@stage))
   }
@@ -286,7 +282,7 @@ pub fn Permit.unmet_rules(
   }
 
   if transition is :close(closure) {
-    unmet.append(as_unmet(find_faults(closure, "closed", times: times)))
+    unmet.append(as_unmet(find_faults_for(closure, "closed", closure_request(request))))
   }
 
   unmet
@@ -333,25 +329,28 @@ pub fn Permit.next_stage(self, transition: Transition<Site>) -> Stage? {
   }
 }
 
-// Whether a request has to meet the rules for starting work, even if it isn't allowed anyway.
-fn Permit.would_start_work(self, transition: Transition<Site>) -> Bool {
-  transition is :activate or (transition is :resume and @suspended_from is some(:active))
-}
-
+// What a request is for, even if it isn't allowed anyway.
 fn Permit.purpose(self, transition: Transition<Site>) -> Purpose {
-  if @would_start_work(transition) { return :start_work }
+  if transition is :activate or (transition is :resume and @suspended_from is some(:active)) {
+    return :start_work
+  }
+
   if transition is :extend { return :extend }
   if transition is :suspend | :close(_) { :stop } else { :other }
 }
 
-fn Permit.request_times(self, transition: Transition<Site>, at: Int?) -> RequestTimes {
-  extends_shift = transition is :extend
-  if Site.time_limits is none { return RequestTimes { extends_shift } }
+fn Permit.request(self, transition: Transition<Site>, at: Int?) -> Request {
+  purpose = @purpose(transition)
+  if Site.time_limits is none { return Request { purpose } }
 
   // A suspension can be dated at any time, so it mustn't be able to hold up stopping.
-  suspended_at = if @purpose(transition) is :stop { none } else { @timeline.suspended_at }
-  RequestTimes { now: at, suspended_at, extends_shift }
+  suspended_at = if purpose is :stop { none } else { @timeline.suspended_at }
+  Request { purpose, now: at, suspended_at }
 }
+
+// What a closure form is checked for. The build refuses a rule for starting work on one, but a
+// site's own `faults` can hide such a rule, and it's then enforced instead of being ignored.
+fn closure_request(request: Request) -> Request { Request { ..request, purpose: :start_work } }
 
 pub fn StageForm.stage(self) -> Stage {
   match self {
@@ -362,17 +361,13 @@ pub fn StageForm.stage(self) -> Stage {
   }
 }
 
-// Ages are left unchecked without a request's `times`.
-pub fn StageForm.faults(
-  self,
-  starts_work: Bool = true,
-  times: RequestTimes = RequestTimes {},
-) -> List<Fault> {
+// With no request, it's checked against all of its rules apart from ages.
+pub fn StageForm.faults(self, request: Request? = none) -> List<Fault> {
   match self {
-    :issued(form) => find_faults(form, "issued", starts_work, times)
-    :isolated(form) => find_faults(form, "isolated", starts_work, times)
-    :active(form) => find_faults(form, "active", starts_work, times)
-    :suspended(form) => find_faults(form, "suspended", starts_work, times)
+    :issued(form) => find_faults_for(form, "issued", request)
+    :isolated(form) => find_faults_for(form, "isolated", request)
+    :active(form) => find_faults_for(form, "active", request)
+    :suspended(form) => find_faults_for(form, "suspended", request)
   }
 }
 
@@ -404,17 +399,17 @@ pub spec fn Permit.may_take(
   at: Int?,
   until: Int?,
 ) -> Bool {
+  purpose = purpose_of(transition, @suspended_from)
+  request = request_after<Site>(@timeline, purpose, at)
   is_allowed(transition, @stage)
     and (if Site.time_limits is some(limits) {
-      @timeline.allows(limits, purpose_of(transition, @is_start_request(transition)), at, until)
+      @timeline.allows(limits, purpose, at, until)
     } else {
       transition is not :extend
     })
     and is_form_for(form, @stage)
-    and form.meets_rules(@is_start_request(transition), @request_times(transition, at))
-    and if transition is :close(closure) {
-      closure.meets(form_rule(true, @request_times(transition, at)))
-    }
+    and form.meets_rules(request)
+    and if transition is :close(closure) { closure.meets(closure_rule(request)) }
 }
 
 pub spec fn Permit.is_unmet(
@@ -427,38 +422,53 @@ pub spec fn Permit.is_unmet(
 ) -> Bool {
   if @stage is :closed { return rule is :already_closed }
 
-  starts_work = @is_start_request(transition)
-  times = @request_times(transition, at)
+  purpose = purpose_of(transition, @suspended_from)
+  request = request_after<Site>(@timeline, purpose, at)
   match rule {
     :already_closed => false
     :not_allowed(stage) => stage == @stage and not is_allowed(transition, stage)
     :wrong_form(stage) => stage == @stage and not is_form_for(form, stage)
-    :field(fault) => (is_form_for(form, @stage) and form.has_fault(fault, starts_work, times))
+    :field(fault) => (is_form_for(form, @stage) and form.has_fault(fault, request))
       or (transition is :close(closure)
-        and closure.has_fault(form_rule(true, times), "closed", fault))
-    :time(fault) => Site.time_limits is some(limits)
-      and @timeline.has_fault(limits, purpose_of(transition, starts_work), at, until, fault)
+        and closure.has_fault(closure_rule(request), "closed", fault))
+    :time(fault) =>
+      Site.time_limits is some(limits) and @timeline.has_fault(limits, purpose, at, until, fault)
     :not_timed => transition is :extend and Site.time_limits is none
   }
 }
 
-pub spec fn Permit.is_start_request(self, transition: Transition<Site>) -> Bool {
+// What a transition is for, if resuming would lead to `resumes_to`.
+pub spec fn purpose_of<Site: StageForms>(
+  transition: Transition<Site>,
+  resumes_to: Stage?,
+) -> Purpose {
   match transition {
-    :activate => true
-    :resume => @suspended_from is some(:active)
-    :isolate | :suspend | :close(_) | :extend => false
+    :isolate => :other
+    :activate => :start_work
+    :resume => if resumes_to is some(:active) { :start_work } else { :other }
+    :extend => :extend
+    :suspend | :close(_) => :stop
   }
 }
 
-pub spec fn purpose_of<Site: StageForms>(
-  transition: Transition<Site>,
-  starts_work: Bool,
-) -> Purpose {
-  match transition {
-    :suspend | :close(_) => :stop
-    :extend => :extend
-    :isolate | :activate | :resume => if starts_work { :start_work } else { :other }
+// What a form is checked for, on a request that follows the steps in `timeline`.
+pub spec fn request_after<Site: StageForms>(
+  timeline: Timeline,
+  purpose: Purpose,
+  at: Int?,
+) -> Request {
+  if Site.time_limits is none { return Request { purpose } }
+
+  Request {
+    purpose,
+    now: at,
+    suspended_at: if purpose is :stop { none } else { timeline.suspended_at },
   }
+}
+
+// A closure form has to meet every rule that isn't for extending.
+pub spec fn closure_rule(request: Request) -> forms.Rule {
+  form_rule(Request { ..request, purpose: :start_work })
 }
 
 // What goes on record for a request that's accepted.
@@ -471,7 +481,7 @@ pub spec fn Permit.step_for(
 ) -> Step<Site> {
   if Site.time_limits is none { return Step { transition, form } }
 
-  has_end = @is_start_request(transition) or transition is :extend
+  has_end = purpose_of(transition, @suspended_from) is :start_work | :extend
   Step { transition, form, at, until: if has_end { until } else { none } }
 }
 
@@ -479,19 +489,14 @@ pub spec fn Permit.step_for(
 pub spec fn Step.is_on_time(self, before: Timeline, stage: Stage) -> Bool {
   limits =
     Site.time_limits else return @at is none and @until is none and @transition is not :extend
-  before.allows(limits, purpose_of(@transition, @starts_work(stage)), @at, @until)
+  before.allows(limits, purpose_of(@transition, stage), @at, @until)
     and (stage is :active or @until is none)
 }
 
-// Whether it started or resumed work, as a step that led to `stage`.
-pub spec fn Step.starts_work(self, stage: Stage) -> Bool {
-  stage is :active and @transition is not :extend
-}
-
-pub spec fn Step.is_valid_at(self, stage: Stage, times: RequestTimes) -> Bool {
+pub spec fn Step.is_valid_at(self, stage: Stage, request: Request) -> Bool {
   is_allowed(@transition, stage)
     and is_form_for(@form, stage)
-    and if @transition is :close(closure) { closure.meets(form_rule(true, times)) }
+    and if @transition is :close(closure) { closure.meets(closure_rule(request)) }
 }
 
 // Where the first `count` steps of a history leave a permit.
@@ -532,18 +537,11 @@ pub spec fn is_in_last_shift<Site: StageForms>(history: [Step<Site>], minute: In
     and start <= minute < end
 }
 
-// What the readings of the step at `index` were held against.
-pub spec fn times_of_step<Site: StageForms>(history: [Step<Site>], index: Int) -> RequestTimes {
-  step = history.get(index) else return RequestTimes {}
-  extends_shift = step.transition is :extend
-  if Site.time_limits is none { return RequestTimes { extends_shift } }
-
-  is_stop = step.transition is :suspend | :close(_)
-  RequestTimes {
-    now: step.at,
-    suspended_at: if is_stop { none } else { timeline_after(history, index).suspended_at },
-    extends_shift,
-  }
+// What the form of the step at `index` was checked for.
+pub spec fn request_of_step<Site: StageForms>(history: [Step<Site>], index: Int) -> Request {
+  step = history.get(index) else return Request { purpose: :other }
+  purpose = purpose_of(step.transition, stage_after(history, index + 1))
+  request_after<Site>(timeline_after(history, index), purpose, step.at)
 }
 
 pub spec fn is_allowed<Site: StageForms>(transition: Transition<Site>, stage: Stage) -> Bool {
@@ -566,25 +564,20 @@ pub spec fn is_form_for<Site: StageForms>(form: StageForm<Site>, stage: Stage) -
   }
 }
 
-pub spec fn StageForm.meets_rules(self, starts_work: Bool, times: RequestTimes) -> Bool {
+pub spec fn StageForm.meets_rules(self, request: Request) -> Bool {
   match self {
-    :issued(form) => form.meets(form_rule(starts_work, times))
-    :isolated(form) => form.meets(form_rule(starts_work, times))
-    :active(form) => form.meets(form_rule(starts_work, times))
-    :suspended(form) => form.meets(form_rule(starts_work, times))
+    :issued(form) => form.meets(form_rule(request))
+    :isolated(form) => form.meets(form_rule(request))
+    :active(form) => form.meets(form_rule(request))
+    :suspended(form) => form.meets(form_rule(request))
   }
 }
 
-pub spec fn StageForm.has_fault(
-  self,
-  fault: Fault,
-  starts_work: Bool,
-  times: RequestTimes,
-) -> Bool {
+pub spec fn StageForm.has_fault(self, fault: Fault, request: Request) -> Bool {
   match self {
-    :issued(form) => form.has_fault(form_rule(starts_work, times), "issued", fault)
-    :isolated(form) => form.has_fault(form_rule(starts_work, times), "isolated", fault)
-    :active(form) => form.has_fault(form_rule(starts_work, times), "active", fault)
-    :suspended(form) => form.has_fault(form_rule(starts_work, times), "suspended", fault)
+    :issued(form) => form.has_fault(form_rule(request), "issued", fault)
+    :isolated(form) => form.has_fault(form_rule(request), "isolated", fault)
+    :active(form) => form.has_fault(form_rule(request), "active", fault)
+    :suspended(form) => form.has_fault(form_rule(request), "suspended", fault)
   }
 }

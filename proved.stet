@@ -5,7 +5,7 @@
 must be proved
 
 import json
-import ./forms { Form, RequestTimes, find_faults, is_blank_text, optional, required }
+import ./forms { Form, Request, find_faults, find_faults_for, is_blank_text, optional, required }
 import ./permit {
   Permit, StageForm, StageForms, Step, Transition, last_move, stage_after, timeline_after,
 }
@@ -57,7 +57,7 @@ pub fn work_is_safe(
 // Each standard form asks for just what's written here, no less and no more.
 pub proof fn standard_forms_are_checked(form: StageForm<Standard>, closure: standard.ClosureForm) {
   claim form.faults().is_empty() == is_filled_in_and_safe(form)
-  claim form.faults(starts_work: false).is_empty() == is_signed_off(form)
+  claim form.faults(Request { purpose: :other }).is_empty() == is_signed_off(form)
   claim find_faults(closure, "closed").is_empty()
     == (closure.is_area_safe and not is_blank_text(closure.supervisor))
 }

@@ -271,23 +271,29 @@ Readings is Form {
 pub data Stamp { signed_at: Int? }
 Stamp is Form { signed_at as required.no_older_than(1) }
 
-spec fn is_fresh(reading: Int, max_age: Int, times: RequestTimes) -> Bool {
-  (if times.now is some(now) { 0 <= now - reading <= max_age })
-    and not (times.suspended_at is some(suspended_at) and reading <= suspended_at)
+spec fn is_fresh(reading: Int, max_age: Int, request: Request) -> Bool {
+  (if request.now is some(now) { 0 <= now - reading <= max_age })
+    and not (request.suspended_at is some(suspended_at) and reading <= suspended_at)
 }
 
-spec fn is_read(form: Readings, times: RequestTimes) -> Bool {
+spec fn is_read(form: Readings, request: Request) -> Bool {
   form.read_at >= 0
-    and is_fresh(form.read_at, 10, times)
-    and if form.reread_at is some(reread_at) { is_fresh(reread_at, 0, times) }
+    and is_fresh(form.read_at, 10, request)
+    and if form.reread_at is some(reread_at) { is_fresh(reread_at, 0, request) }
 }
 
-pub proof fn ages_are_checked(form: Readings, starts_work: Bool, times: RequestTimes) {
-  claim find_faults(form, "form", starts_work, times).is_empty()
-    == (is_read(form, times)
-      and if starts_work {
-        form.sampled_at.size >= 1 and every at in form.sampled_at { is_fresh(at, 5, times) }
-      })
+spec fn is_sampled(form: Readings, request: Request) -> Bool {
+  form.sampled_at.size >= 1 and every at in form.sampled_at { is_fresh(at, 5, request) }
+}
+
+pub proof fn ages_are_checked(form: Readings, request: Request, starts_work: Bool) {
+  claim find_faults_for(form, "form", request).is_empty()
+    == (is_read(form, request) and if request.purpose is :start_work { is_sampled(form, request) })
+
+  // On its own, a form has no times to hold its ages against.
+  spec no_times = Request { purpose: :other }
+  claim find_faults(form, "form", starts_work).is_empty()
+    == (is_read(form, no_times) and if starts_work { is_sampled(form, no_times) })
 }
 
 pub data Round { stamp: Stamp, probe: Probe?, sampled_at: List<Int> }
@@ -328,18 +334,18 @@ pub fn sampled_permit_can_always_stop(
   form: StageForm<Sampling>,
   at: Int,
 ) {
-  spec times = RequestTimes { now: at }
+  spec request = Request { purpose: :stop, now: at }
   spec is_stop = match transition {
     :suspend => old permit.stage is not :suspended
-    :close(closure) => is_signed(closure, times)
+    :close(closure) => is_signed(closure, request)
     :isolate | :activate | :resume | :extend => false
   }
 
   claim if is_stop and form.stage() == old permit.stage {
     succeeds == match form {
       :issued(probe) => is_good(probe)
-      :isolated(readings) | :suspended(readings) => is_read(readings, times)
-      :active(round) => is_signed(round.stamp, times)
+      :isolated(readings) | :suspended(readings) => is_read(readings, request)
+      :active(round) => is_signed(round.stamp, request)
     }
   }
 
@@ -353,19 +359,24 @@ pub fn sampled_shift_extends_on_fresh_readings(
   at: Int,
   until: Int,
 ) {
-  spec times = RequestTimes { now: at, suspended_at: old permit.timeline.suspended_at }
+  spec request = Request {
+    purpose: :extend,
+    now: at,
+    suspended_at: old permit.timeline.suspended_at,
+  }
+
   claim if succeeds {
-    is_signed(round.stamp, times)
+    is_signed(round.stamp, request)
       and round.probe is some(probe)
       and is_good(probe)
-      and every sampled_at in round.sampled_at { is_fresh(sampled_at, 5, times) }
+      and every sampled_at in round.sampled_at { is_fresh(sampled_at, 5, request) }
   }
 
   permit.attempt(:extend, :active(round), at, until)
 }
 
-spec fn is_signed(stamp: Stamp, times: RequestTimes) -> Bool {
-  stamp.signed_at is some(signed_at) and is_fresh(signed_at, 1, times)
+spec fn is_signed(stamp: Stamp, request: Request) -> Bool {
+  stamp.signed_at is some(signed_at) and is_fresh(signed_at, 1, request)
 }
 
 pub proof fn sampled_work_is_safe(permit: Permit<Sampling>, minute: Int) {

@@ -7,7 +7,7 @@ pub module
 must be proved
 must only panic explicitly
 
-import ./forms { has_no_repeats }
+import ./forms { Purpose, has_no_repeats }
 
 // What a site declares to make its permits timed. Both are in minutes.
 pub data TimeLimits { longest_shift: Int, life: Int }
@@ -39,9 +39,6 @@ internal fn Timeline.after_step(self, at: Int, until: Int?, is_suspension: Bool)
     shift: if until is some(end) { Shift { start: @shift?.start else at, end } } else { none },
   }
 }
-
-// What a request is for, as far as these rules go. To stop is to suspend or close.
-pub type Purpose = start_work | stop | other | extend
 
 // `too_long` holds the site's longest shift.
 pub type TimeFault =
