@@ -151,7 +151,9 @@ pub type Permit<Site: StageForms> {
     step.is_on_time(timeline_after(@history, index), stage_after(@history, index + 1))
   }
 
-  // An active permit's shift starts at the step that began it, whatever extensions followed.
+  // A timed permit has a shift just while it's active. That starts at the step that began it,
+  // whatever extensions followed.
+  claim (@timeline.shift is not none) == (@stage is :active and Site.time_limits is not none)
   claim if @timeline.shift is some(shift) {
     began = last_move(@history, @history.size)
     @history.get(began)?.at == shift.start and stage_after(@history, began + 1) is :active
@@ -234,7 +236,8 @@ pub fn Permit.attempt(
   if Site.time_limits is not none and at is some(now) {
     step.at = now
     if next is :active { step.until = until }
-    @timeline = @timeline.after_step(now, step.until, is_suspension: next is :suspended)
+    purpose = @purpose(step.transition)
+    @timeline = @timeline.after_step(purpose, now, step.until, is_suspension: next is :suspended)
   }
 
   @suspended_from = if next is :suspended { @stage } else { none }
@@ -516,7 +519,8 @@ pub spec fn timeline_after<Site: StageForms>(history: [Step<Site>], count: Int) 
   step = history.get(count - 1) else return Timeline {}
   before = timeline_after(history, count - 1)
   at = step.at else return before
-  before.after_step(at, step.until, step.transition is :suspend)
+  purpose = purpose_of(step.transition, stage_after(history, count))
+  before.after_step(purpose, at, step.until, step.transition is :suspend)
 }
 
 // The index of the last of a history's first `count` steps that isn't an extension. If those steps

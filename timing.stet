@@ -28,15 +28,28 @@ pub data Timeline {
   shift: Shift? = none,
 }
 
-// Only a step that leaves the permit active has an `until`. If there's a shift already, that step
-// is an extension, which keeps its start.
-internal fn Timeline.after_step(self, at: Int, until: Int?, is_suspension: Bool) -> Timeline {
+// `until` is the shift's end, for a step that starts work or extends a shift.
+internal fn Timeline.after_step(
+  self,
+  purpose: Purpose,
+  at: Int,
+  until: Int?,
+  is_suspension: Bool,
+) -> Timeline {
   latest = max(@latest else at, at)
   Timeline {
     first: @first else at,
     latest,
     suspended_at: if is_suspension { latest } else { @suspended_at },
-    shift: if until is some(end) { Shift { start: @shift?.start else at, end } } else { none },
+    shift: @shift_after(purpose, at, until),
+  }
+}
+
+fn Timeline.shift_after(self, purpose: Purpose, at: Int, until: Int?) -> Shift? {
+  match purpose {
+    :start_work => Shift { start: at, end: try until }
+    :extend => Shift { start: try @shift?.start, end: try until }
+    :stop | :other => none
   }
 }
 
@@ -87,28 +100,62 @@ internal fn Timeline.faults(
     found.push(:out_of_order)
   }
 
-  if purpose is :stop | :other { return found }
-  if until is none { found.push(:no_end) }
+  if purpose is :start_work | :extend and until is none { found.push(:no_end) }
 
-  // An extended shift is held to the site's limits as a whole, so it's measured from its own start.
-  var shift_start = at
-  if purpose is :extend {
-    shift = @shift else return found
-    if at is some(now) and now >= shift.end { found.push(:shift_over) }
-    if until is some(end) and end <= shift.end { found.push(:not_later) }
-    shift_start = shift.start
-  } else if at is some(start) and until is some(end) and end <= start {
-    found.push(:too_short)
+  // Each purpose has its own rules for the shift. With no shift to extend, it's the transition
+  // that's refused.
+  match purpose {
+    :start_work => if until is some(end) { @add_start_faults(limits, at, end, edit found) }
+    :extend => if @shift is some(shift) {
+      @add_extension_faults(limits, shift, at, until, edit found)
+    }
+    :stop | :other => {}
   }
 
+  found
+}
+
+fn Timeline.add_start_faults(
+  self,
+  limits: TimeLimits,
+  at: Int?,
+  end: Int,
+  edit found: List<TimeFault>,
+) {
+  if at is some(start) and end <= start { found.push(:too_short) }
+  @add_limit_faults(limits, at, end, edit found)
+}
+
+fn Timeline.add_extension_faults(
+  self,
+  limits: TimeLimits,
+  shift: Shift,
+  at: Int?,
+  until: Int?,
+  edit found: List<TimeFault>,
+) {
+  if at is some(now) and now >= shift.end { found.push(:shift_over) }
+  if until is some(end) {
+    if end <= shift.end { found.push(:not_later) }
+
+    // An extended shift is held to the limits as a whole, so it's measured from its own start.
+    @add_limit_faults(limits, shift.start, end, edit found)
+  }
+}
+
+fn Timeline.add_limit_faults(
+  self,
+  limits: TimeLimits,
+  start: Int?,
+  end: Int,
+  edit found: List<TimeFault>,
+) {
   // Two times can be further apart than an Int holds.
-  end = until else return found
-  if shift_start is some(start) and i128(end) - start > limits.longest_shift {
+  if start is some(minute) and i128(end) - minute > limits.longest_shift {
     found.push(:too_long(limits.longest_shift))
   }
 
   if @first is some(first) and i128(end) - first > limits.life { found.push(:past_life) }
-  found
 }
 
 // The claims are written in terms of these definitions, which are never compiled.
