@@ -11,8 +11,12 @@ must only panic explicitly
 
 import json { Json }
 import type_parts { Refused }
-import ./forms { Fault, Form, Purpose, Request, find_faults_for, form_rule, has_no_repeats }
+import ./forms {
+  Fault, Form, Purpose, Request, RuleKind, find_faults_for, form_rule, has_no_repeats,
+}
 import ./timing { TimeFault, TimeLimits, Timeline }
+
+part build_checks/permit
 
 pub type Stage = issued | isolated | active | suspended | closed
 
@@ -28,63 +32,7 @@ pub trait StageForms {
   const time_limits: TimeLimits? = none
 
   // The build works this out for each site, and stops if it fails.
-  internal const has_usable_forms: Bool = check_no_starting_rule<Self.Issued>(:issued)
-    and check_no_starting_rule<Self.Active>(:active)
-    and check_no_starting_rule<Self.Closed>(:closed)
-    and check_no_extending_rule<Self.Issued>(:issued)
-    and check_no_extending_rule<Self.Isolated>(:isolated)
-    and check_no_extending_rule<Self.Suspended>(:suspended)
-    and check_no_extending_rule<Self.Closed>(:closed)
-    and if Self.time_limits is some(limits) {
-      check_time_limits(limits)
-    } else {
-      check_no_age<Self.Issued>(:issued)
-        and check_no_age<Self.Isolated>(:isolated)
-        and check_no_age<Self.Active>(:active)
-        and check_no_age<Self.Suspended>(:suspended)
-        and check_no_age<Self.Closed>(:closed)
-    }
-}
-
-fn check_time_limits(limits: TimeLimits) -> Bool {
-  for (name, minutes) in [("longest_shift", limits.longest_shift), ("life", limits.life)] {
-    if minutes < 1 {
-      fail Refused { message: "`{name}` is {minutes}, but must be at least 1." }
-    }
-  }
-
-  true
-}
-
-// Refuses an age on an untimed site's form, where there's no time to hold it against.
-fn check_no_age<F: Form>(stage: Stage) -> Bool {
-  var seen = List<Text>()
-  field = F.find_field(:age, stage.name, edit seen) else return true
-  fail Refused {
-    message: "`{field}` has an age, but the site isn't timed. Declare the site's `time_limits`, "
-      + "or remove `no_older_than`.",
-  }
-}
-
-// Refuses a rule for starting work on a form that never starts any, where it would be ignored.
-fn check_no_starting_rule<F: Form>(stage: Stage) -> Bool {
-  var seen = List<Text>()
-  field = F.find_field(:starting_work, stage.name, edit seen) else return true
-  fail Refused {
-    message: "`{field}` has a rule for starting work, but the {stage} stage's form never starts "
-      + "work. Remove `for_starting_work()`, or move the field to the isolated or suspended form.",
-  }
-}
-
-// The same for a rule for extending. An untimed site's active form may have one, so that it can be
-// the form that timed sites use.
-fn check_no_extending_rule<F: Form>(stage: Stage) -> Bool {
-  var seen = List<Text>()
-  field = F.find_field(:extending, stage.name, edit seen) else return true
-  fail Refused {
-    message: "`{field}` has a rule for extending, but the {stage} stage's form never extends a "
-      + "shift. Remove `for_extending()`, or move the field to the active form.",
-  }
+  internal const has_usable_forms: Bool = check_site<Self>()
 }
 
 // The form of the stage that a permit is leaving.
@@ -183,7 +131,7 @@ pub type Permit<Site: StageForms> {
 pub fn Permit.issue() -> Permit<Site> {
   claim result.stage is :issued and result.history.is_empty()
 
-  _ = Site.has_usable_forms  // For a generic site, the build only works it out if it's named.
+  have_build_check_site<Site>()
   Permit { stage: :issued, suspended_from: none, history: [], timeline: Timeline {} }
 }
 
@@ -295,19 +243,8 @@ pub fn Permit.unmet_rules(
 pub fn Permit.may_work_at(self, minute: Int) -> Bool {
   claim result == (@stage is :active and is_in_last_shift(@history, minute))
 
-  _ = is_timed<Site>
+  have_build_check_is_timed<Site>()
   @timeline.shift is some(shift) and shift.start <= minute < shift.end
-}
-
-// Stops the build if the site isn't timed, where neither yes nor no would be a safe answer.
-const is_timed<Site: StageForms>: Bool = check_is_timed(Site.time_limits)
-
-fn check_is_timed(limits: TimeLimits?) -> Bool {
-  if limits is not none { return true }
-
-  fail Refused {
-    message: "Only a timed permit has shifts. Declare the site's `time_limits`, or read `stage`.",
-  }
 }
 
 // Returns the minute that the latest shift ends, or none unless the permit is timed and active.
