@@ -14,7 +14,7 @@ must only panic explicitly
 import type_parts { Nothing, Optional, Refused }
 import unicode
 
-part proofs/forms
+part build_checks/forms, proofs/forms
 
 // What a request to a permit is for. To stop is to suspend or close.
 pub type Purpose = start_work | extend | stop | other
@@ -150,39 +150,11 @@ Fault is Shown {
   }
 }
 
-// Why a value can't be a default. `blank` is what to write for the required field that it answers.
-pub type Flaw = answers(field: Text, blank: Text) | out_of_bounds(Fault)
-
-// The kinds of rule that not every stage or site can use.
-pub type RuleKind = starting_work | extending | age
-
-fn Rule.is_of_kind(self, kind: RuleKind) -> Bool {
-  match kind {
-    :starting_work => @is_for_starting_work
-    :extending => @is_for_extending
-    :age => @max_age is not none
-  }
-}
-
 // A form, or anything that can be a field of one. It only `builds` to see each field's default.
-//
-// The build's checks have no defaults here. They couldn't see inside a type whose `faults` a site
-// wrote, and would pass it whatever it held.
 pub trait Form reads, builds {
   note Rule
 
   else "A form's field can be an Int, a Text, a Bool, a choice, a form, or a List or optional of those. A type with its own `faults` has to pass the build's checks on to what's inside it. For a Probe whose `inner` is a GasTest, write `has_usable_rules = forms.check_default(Probe \{}, \"probe\")`, `fn find_flaw(self, rule: Rule, field: Str) -> Flaw? \{ @inner.find_flaw(rule, field) }` and `fn find_field(kind: RuleKind, field: Str, edit seen: List<Text>) -> Text? \{ GasTest.find_field(kind, field, edit seen) }`."
-
-  const takes_bounds: Bool = false
-
-  // What to write so that it starts out blank.
-  const blank: Str = "none, and add `?` to its type"
-
-  // Whether it's a form, which goes by its own rules whatever the enclosing form declares.
-  const is_section: Bool = false
-
-  // The build works this out for each form, and stops if it fails.
-  const has_usable_rules: Bool
 
   faults(self, rule: Rule, field: Str) -> List<Fault> uses nothing
     claim result.is_empty() == @meets(rule)
@@ -191,11 +163,17 @@ pub trait Form reads, builds {
     // This is why two fields never report the same fault.
     claim every fault in result { is_within(fault.field, field) }
 
-  // Whether it has all that a required field needs, on the request that `rule` is for. A plain
-  // number always does, and so does a form that asks for nothing on that request.
-  is_answer(self, rule: Rule) -> Bool uses nothing {
-    not @faults(rule, "").any(fault => fault.problem is :missing)
-  }
+  // Whether it meets all of its rules that apply.
+  spec meets(self, rule: Rule) -> Bool
+
+  // Whether `fault` describes a rule that it breaks.
+  spec has_fault(self, rule: Rule, field: [u8], fault: Fault) -> Bool
+
+  // The rest are only for the build, here and in each block below. build_checks/forms.stet explains
+  // them. The three checks have no defaults, which couldn't see inside a type whose `faults` a site
+  // wrote, and would pass it whatever it held.
+
+  const has_usable_rules: Bool
 
   // Finds a reason why this value can't be a default.
   find_flaw(self, rule: Rule, field: Str) -> Flaw? uses nothing
@@ -204,11 +182,19 @@ pub trait Form reads, builds {
   // that have been searched, since a form may contain itself.
   find_field(kind: RuleKind, field: Str, edit seen: List<Text>) -> Text? uses nothing
 
-  // Whether it meets all of its rules that apply.
-  spec meets(self, rule: Rule) -> Bool
+  // Whether it has all that a required field needs, on the request that `rule` is for. A plain
+  // number always does, and so does a form that asks for nothing on that request.
+  is_answer(self, rule: Rule) -> Bool uses nothing {
+    not @faults(rule, "").any(fault => fault.problem is :missing)
+  }
 
-  // Whether `fault` describes a rule that it breaks.
-  spec has_fault(self, rule: Rule, field: [u8], fault: Fault) -> Bool
+  const takes_bounds: Bool = false
+
+  // What to write so that it starts out blank.
+  const blank: Str = "none, and add `?` to its type"
+
+  // Whether it's a form, which goes by its own rules whatever the enclosing form declares.
+  const is_section: Bool = false
 }
 
 // Lists every rule that a form on its own doesn't meet, in the order of its fields. Each path
@@ -234,32 +220,13 @@ internal fn find_faults_for<F: Form>(form: F, name: Str, request: Request?) -> L
   claim has_no_repeats(result)
   claim every fault in result { is_within(fault.field, name) }
 
-  _ = F.has_usable_rules  // For a generic type, the build only works it out if it's named.
+  have_build_check<F>()
   form.faults(form_rule(request), name)
 }
 
-// The `has_usable_rules` of a type with its own `faults`. It stops the build if `untouched`, which
-// is the type as it starts out, would pass for an answer. Each path starts with `name`.
-pub fn check_default(untouched: any Form, name: Str) -> Bool fails Refused {
-  flaw = find_flaw_on_any_request(untouched, required, name) else return true
-  fail Refused { message: "`{name}` {explain(flaw, required)}" }
-}
-
-// The `find_flaw` of a type that has no field inside it. A required number that's out of its bounds
-// still counts as an answer.
-pub fn find_plain_flaw<F: Form>(value: F, rule: Rule, field: Str) -> Flaw? {
-  if not value.is_answer(rule) { return none }
-  if rule.is_required { return :answers(field, F.blank) }
-
-  :out_of_bounds(try value.faults(rule, field).first())
-}
-
 every record of Form is Form {
-  is_section = true
-  has_usable_rules = check_rules<Self>()
-
   fn faults(self, rule: Rule, field: Str) -> List<Fault> {
-    _ = Self.has_usable_rules  // As in `find_faults_for`, which a site's own `faults` doesn't call.
+    have_build_check<Self>()
 
     var found = List<Fault>()
     spec var names: List<[u8]> = []
@@ -291,40 +258,6 @@ every record of Form is Form {
     found
   }
 
-  // This can't ask `faults`, which relies on the constant that's being worked out.
-  fn is_answer(self, rule: Rule) -> Bool {
-    for part in Self {
-      part_rule = rule.for_part(part.note)
-      is_needed = part_rule.is_required and part_rule.applies()
-      if is_needed and not self[part].is_answer(part_rule) { return false }
-    }
-
-    true
-  }
-
-  fn find_flaw(self, rule: Rule, field: Str) -> Flaw? {
-    for part in Self {
-      part_rule = rule.for_part(part.note)
-      path = path_of(field, part.name, part.index)
-      if part_rule.applies() and self[part].find_flaw(part_rule, path) is some(flaw) { return flaw }
-    }
-
-    none
-  }
-
-  fn find_field(kind: RuleKind, field: Str, edit seen: List<Text>) -> Text? {
-    if seen.has(Self.facts.full_name) { return none }
-
-    seen.push(Self.facts.full_name)
-    for part<F> in Self {
-      path = path_of(field, part.name, part.index)
-      if (part.note else required).is_of_kind(kind) { return path }
-      if F.find_field(kind, path, edit seen) is some(inner) { return inner }
-    }
-
-    none
-  }
-
   spec fn meets(self, rule: Rule) -> Bool {
     for part in Self {
       part_rule = rule.for_part(part.note)
@@ -336,6 +269,16 @@ every record of Form is Form {
 
   spec fn has_fault(self, rule: Rule, field: [u8], fault: Fault) -> Bool {
     any index in 0..Self.facts.size { part_has_fault(self, rule, index, field, fault) }
+  }
+
+  // For the build.
+  is_section = true
+  has_usable_rules = check_rules<Self>()
+  fn is_answer(self, rule: Rule) -> Bool { has_every_answer(self, rule) }
+  fn find_flaw(self, rule: Rule, field: Str) -> Flaw? { find_record_flaw(self, rule, field) }
+
+  fn find_field(kind: RuleKind, field: Str, edit seen: List<Text>) -> Text? {
+    find_record_field<Self>(kind, field, edit seen)
   }
 }
 
@@ -350,7 +293,7 @@ fn faults_that_apply<F: Form>(value: F, rule: Rule, field: Str) -> List<Fault> {
   claim has_no_repeats(result)
   claim every fault in result { is_within(fault.field, field) }
 
-  _ = F.has_usable_rules  // As in `find_faults_for`.
+  have_build_check<F>()
   if rule.applies() { value.faults(rule, field) } else { [] }
 }
 
@@ -374,94 +317,9 @@ spec fn part_has_fault<R: record of Form>(
   false
 }
 
-// Refuses a rule that would be ignored, bounds or an age that no number could meet, and a default
-// that would pass for an answer or is out of bounds.
-fn check_rules<R: record of Form>() -> Bool {
-  for part<F> in R {
-    rule = part.note else required
-    if (rule.low is not none or rule.high is not none) and not F.takes_bounds {
-      fail Refused { message: "`{part.name}` has bounds, but isn't a number.", at: part.place }
-    }
-
-    if rule.low is some(low) and rule.high is some(high) and low > high {
-      fail Refused { message: "`{part.name}` can't be between {low} and {high}.", at: part.place }
-    }
-
-    if rule.max_age is not none and not F.takes_bounds {
-      fail Refused { message: "`{part.name}` has an age, but isn't a number.", at: part.place }
-    }
-
-    if rule.max_age is some(max_age) and max_age < 0 {
-      fail Refused { message: "`{part.name}` can't have a negative age.", at: part.place }
-    }
-
-    if not rule.is_required and F.is_section {
-      fail Refused {
-        message: "`{part.name}` is declared optional, but can't be left out. Add `?` to its type.",
-        at: part.place,
-      }
-    }
-
-    if part.default() is some(value)
-        and find_flaw_on_any_request(value, rule, part.name) is some(flaw) {
-      fail Refused { message: "`{part.name}` {explain(flaw, rule)}", at: part.place }
-    }
-  }
-
-  true
-}
-
-// A default that's blank by all of its rules can still be an answer when only some of them apply,
-// so this tries each set of rules that a form can be checked by. The first is that of a form on its
-// own, which has them all. A request to stop has the same rules as the last.
-fn find_flaw_on_any_request(value: any Form, declared: Rule, field: Str) -> Flaw? {
-  requests: [Request?; 4] = [
-    none,
-    Request { purpose: :start_work },
-    Request { purpose: :extend },
-    Request { purpose: :other },
-  ]
-
-  for request in requests {
-    rule = form_rule(request).for_part(declared)
-    if rule.applies() and value.find_flaw(rule, field) is some(flaw) { return flaw }
-  }
-
-  none
-}
-
-// Says what's wrong with the default of a field that has this rule, and what to write instead.
-fn explain(flaw: Flaw, rule: Rule) -> Text {
-  match flaw {
-    :answers(field, blank) if rule.is_required =>
-      "is required, but its default would pass for an answer. Default `{field}` to {blank}."
-    :answers(field, blank) =>
-      "is optional, but its default would pass for a required answer inside it. "
-        + "Default `{field}` to {blank}."
-    :out_of_bounds(fault) => "can't be left out, since its default is out of bounds: {fault}. "
-      + "Give it a default that's within them, or add `?` to its type and default it to none."
-  }
-}
-
 Optional<T: Form> is Form {
-  takes_bounds = T.takes_bounds
-  has_usable_rules = T.has_usable_rules
-
   fn faults(self, rule: Rule, field: Str) -> List<Fault> {
     if self is some(value) { value.faults(rule, field) } else { faults_of_blank(rule, field) }
-  }
-
-  fn is_answer(self, rule: Rule) -> Bool { self is some(value) and value.is_answer(rule) }
-
-  fn find_flaw(self, rule: Rule, field: Str) -> Flaw? {
-    value = try self
-    if rule.is_required and value.is_answer(rule) { return :answers(field, "none") }
-
-    value.find_flaw(rule, field)
-  }
-
-  fn find_field(kind: RuleKind, field: Str, edit seen: List<Text>) -> Text? {
-    T.find_field(kind, field, edit seen)
   }
 
   spec fn meets(self, rule: Rule) -> Bool {
@@ -475,13 +333,20 @@ Optional<T: Form> is Form {
       is_blank_fault(rule, field, fault)
     }
   }
+
+  // For the build.
+  takes_bounds = T.takes_bounds
+  has_usable_rules = T.has_usable_rules
+  fn is_answer(self, rule: Rule) -> Bool { self is some(value) and value.is_answer(rule) }
+  fn find_flaw(self, rule: Rule, field: Str) -> Flaw? { find_optional_flaw(self, rule, field) }
+
+  fn find_field(kind: RuleKind, field: Str, edit seen: List<Text>) -> Text? {
+    T.find_field(kind, field, edit seen)
+  }
 }
 
 // A required list needs at least one item. The list's rule also applies to each item.
 List<T: Form> is Form {
-  takes_bounds = T.takes_bounds
-  has_usable_rules = T.has_usable_rules
-
   fn faults(self, rule: Rule, field: Str) -> List<Fault> {
     if @is_empty() { return faults_of_blank(rule, field) }
 
@@ -505,21 +370,6 @@ List<T: Form> is Form {
     found
   }
 
-  fn is_answer(self, rule: Rule) -> Bool { not @is_empty() and @all(item => item.is_answer(rule)) }
-
-  fn find_flaw(self, rule: Rule, field: Str) -> Flaw? {
-    for index, item in self {
-      if rule.is_required and item.is_answer(rule) { return :answers(field, "[]") }
-      if item.find_flaw(rule, "{field}[{index}]") is some(flaw) { return flaw }
-    }
-
-    none
-  }
-
-  fn find_field(kind: RuleKind, field: Str, edit seen: List<Text>) -> Text? {
-    T.find_field(kind, "{field}[0]", edit seen)
-  }
-
   spec fn meets(self, rule: Rule) -> Bool {
     (@size > 0 or not rule.is_required) and every item in self { item.meets(rule) }
   }
@@ -528,12 +378,19 @@ List<T: Form> is Form {
     (@size == 0 and is_blank_fault(rule, field, fault))
       or any index, item in self { item.has_fault(rule, item_path(field, index), fault) }
   }
+
+  // For the build.
+  takes_bounds = T.takes_bounds
+  has_usable_rules = T.has_usable_rules
+  fn is_answer(self, rule: Rule) -> Bool { not @is_empty() and @all(item => item.is_answer(rule)) }
+  fn find_flaw(self, rule: Rule, field: Str) -> Flaw? { find_list_flaw(self, rule, field) }
+
+  fn find_field(kind: RuleKind, field: Str, edit seen: List<Text>) -> Text? {
+    T.find_field(kind, "{field}[0]", edit seen)
+  }
 }
 
 Int is Form {
-  takes_bounds = true
-  has_usable_rules = true
-
   fn faults(self, rule: Rule, field: Str) -> List<Fault> {
     var found = List<Fault>()
     if rule.low is some(low) and self < low {
@@ -557,9 +414,6 @@ Int is Form {
     found
   }
 
-  fn find_flaw(self, rule: Rule, field: Str) -> Flaw? { find_plain_flaw(self, rule, field) }
-  fn find_field(_kind: RuleKind, _field: Str, edit _seen: List<Text>) -> Text? { none }
-
   spec fn meets(self, rule: Rule) -> Bool {
     (rule.low else self) <= self <= (rule.high else self)
       and if rule.max_age is some(max_age) {
@@ -581,6 +435,12 @@ Int is Form {
         and self <= suspended_at
     }
   }
+
+  // For the build.
+  takes_bounds = true
+  has_usable_rules = true
+  fn find_flaw(self, rule: Rule, field: Str) -> Flaw? { find_plain_flaw(self, rule, field) }
+  fn find_field(_kind: RuleKind, _field: Str, edit _seen: List<Text>) -> Text? { none }
 }
 
 // Whether it has nothing but whitespace, and control and format characters. The zero-width spaces
@@ -594,46 +454,58 @@ pub fn is_blank_text(text: Str) -> Bool {
 }
 
 Text is Form {
-  blank = `""`
-  has_usable_rules = true
-
   fn faults(self, rule: Rule, field: Str) -> List<Fault> {
     if is_blank_text(self) { faults_of_blank(rule, field) } else { [] }
   }
-
-  fn find_flaw(self, rule: Rule, field: Str) -> Flaw? { find_plain_flaw(self, rule, field) }
-  fn find_field(_kind: RuleKind, _field: Str, edit _seen: List<Text>) -> Text? { none }
 
   spec fn meets(self, rule: Rule) -> Bool { not (rule.is_required and is_blank_text(self)) }
 
   spec fn has_fault(self, rule: Rule, field: [u8], fault: Fault) -> Bool {
     is_blank_text(self) and is_blank_fault(rule, field, fault)
   }
+
+  // For the build.
+  blank = `""`
+  has_usable_rules = true
+  fn find_flaw(self, rule: Rule, field: Str) -> Flaw? { find_plain_flaw(self, rule, field) }
+  fn find_field(_kind: RuleKind, _field: Str, edit _seen: List<Text>) -> Text? { none }
 }
 
 // A Bool is a box to tick, so a required one has to be true.
 Bool is Form {
-  blank = "false"
-  has_usable_rules = true
-
   fn faults(self, rule: Rule, field: Str) -> List<Fault> {
     if self { [] } else { faults_of_blank(rule, field) }
   }
-
-  fn find_flaw(self, rule: Rule, field: Str) -> Flaw? { find_plain_flaw(self, rule, field) }
-  fn find_field(_kind: RuleKind, _field: Str, edit _seen: List<Text>) -> Text? { none }
 
   spec fn meets(self, rule: Rule) -> Bool { self or not rule.is_required }
 
   spec fn has_fault(self, rule: Rule, field: [u8], fault: Fault) -> Bool {
     not self and is_blank_fault(rule, field, fault)
   }
+
+  // For the build.
+  blank = "false"
+  has_usable_rules = true
+  fn find_flaw(self, rule: Rule, field: Str) -> Flaw? { find_plain_flaw(self, rule, field) }
+  fn find_field(_kind: RuleKind, _field: Str, edit _seen: List<Text>) -> Text? { none }
 }
 
 // A choice from a list, where every case is a valid answer.
 every variant of Nothing is Form {
-  has_usable_rules = check_cases()
+  fn faults(self, _rule: Rule, _field: Str) -> List<Fault> {
+    have_build_check<Self>()
+    []
+  }
 
+  spec fn meets(self, _rule: Rule) -> Bool { true }
+  spec fn has_fault(self, _rule: Rule, _field: [u8], _fault: Fault) -> Bool { false }
+
+  // For the build.
+  has_usable_rules = check_cases()
+  fn find_flaw(self, rule: Rule, field: Str) -> Flaw? { find_plain_flaw(self, rule, field) }
+  fn find_field(_kind: RuleKind, _field: Str, edit _seen: List<Text>) -> Text? { none }
+
+  // Only this block can see a case's rule, so this check can't be with the others.
   fn check_cases() -> Bool {
     for case in Self {
       if case.note is not none {
@@ -647,17 +519,6 @@ every variant of Nothing is Form {
 
     true
   }
-
-  fn faults(self, _rule: Rule, _field: Str) -> List<Fault> {
-    _ = Self.has_usable_rules  // As for a generic form.
-    []
-  }
-
-  fn find_flaw(self, rule: Rule, field: Str) -> Flaw? { find_plain_flaw(self, rule, field) }
-  fn find_field(_kind: RuleKind, _field: Str, edit _seen: List<Text>) -> Text? { none }
-
-  spec fn meets(self, _rule: Rule) -> Bool { true }
-  spec fn has_fault(self, _rule: Rule, _field: [u8], _fault: Fault) -> Bool { false }
 }
 
 // A tuple's parts have no names, so they go by their positions.
