@@ -311,7 +311,14 @@ pub fn StageForm.faults(self, request: Request? = none) -> List<Fault> {
   }
 }
 
-fn as_unmet(faults: [Fault]) -> List<Unmet> { faults.map(fault => Unmet.field(fault)) }
+fn as_unmet(faults: [Fault]) -> List<Unmet> {
+  // Without this, `unmet_rules` takes three times as long to prove, here and in a site's release.
+  claim every rule: Unmet {
+    result.has(rule) == (rule is :field(fault) and faults.has(fault))
+  }
+
+  faults.map(fault => Unmet.field(fault))
+}
 
 Unmet is Shown {
   fn text(self) -> Text {
