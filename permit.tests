@@ -1,5 +1,5 @@
 import json
-import ./forms { required }
+import ./forms { optional, required }
 import ./helpers { Action, form_for, outcome, restore, transition_for }
 
 // A site that has the same small form at every stage.
@@ -244,4 +244,28 @@ test "a list that's always required needs a row to suspend, even if the row need
   expect permit.unmet_rules(:suspend, :isolated(Crew {})).map(rule => "{rule}")
     == ["isolated.crew is missing"]
   expect permit.unmet_rules(:suspend, :isolated(Crew { crew: [Member {}] })) == []
+}
+
+// A form, and the same form after one default and one name have been changed.
+data Readings { h2s: Int? = none, co: Int? = none }
+Readings is Form { h2s as optional, co as optional }
+
+data NewReadings { h2s: Int? = 0, monoxide: Int? = none }
+NewReadings is Form { h2s as optional, monoxide as optional }
+
+data Plant<F> {}
+
+Plant<F: Form + Owned + Copy> is StageForms {
+  Issued = F
+  Isolated = F
+  Active = F
+  Suspended = F
+  Closed = F
+}
+
+test "changing a default or a field's name silently changes an old history" {
+  var permit = Permit<Plant<Readings>>.issue()
+  permit.attempt(:isolate, :issued(Readings { co: 40 }))
+  restored = restore<Plant<NewReadings>>(json.encode(permit.history))
+  expect restored.history[0].form == :issued(NewReadings { h2s: 0, monoxide: none })
 }

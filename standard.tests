@@ -64,6 +64,13 @@ test "a gas leak stops the work until the air is clear again" {
   expect permit.stage == :active
 }
 
+test "an untimed permit resumes on the gas test from before the alarm" {
+  var permit = active_permit()
+  permit.attempt(:suspend, :active(WorkForm { flammable: 400, supervisor: "Ana" }))
+  form = SuspensionForm { ..bare_suspension, gas_test: isolation_form().gas_test }
+  expect outcome(edit permit, :resume, :suspended(form)) == "active"
+}
+
 const bare_suspension: SuspensionForm = SuspensionForm { reason: "Gas alarm", supervisor: "Ana" }
 
 test "bad air keeps work from starting, but not a permit from being suspended or closed" {

@@ -310,6 +310,12 @@ $(sheet 'Int? = none' required)" '' 'Console.print(json.encode(permit.history))'
 accepts Issued Sheet 'type Sheet { entry: Int? = none }
 Sheet is Form { may read, build }'
 
+# That goes for a `data` form too, since JSON can't write every one.
+nested_optionals=$(sheet 'List<Int??> = []' optional)
+accepts Issued Sheet "$nested_optionals"
+refuses 'null would mean both none and a value that is null' Issued Sheet "import json
+$nested_optionals" '' 'Console.print(json.encode(permit.history))'
+
 # A private field's default can't pass for an answer either.
 refuses "$unanswered" Issued Sheet 'type Sheet { entry: Int? = 0 }
 Sheet is Form { may read, build }'
