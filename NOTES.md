@@ -30,4 +30,3 @@ None.
 - A required number's default counts as an answer even if it's out of bounds, so `Int? = -1` stops the build too.
 - An optional section that defaults to a blank one, as in `GasTest? = GasTest {}`, has to be filled in or set to none.
 - A section's own defaults go by its own rules. So a default row that would answer its required list stops the build, even if the whole section is only used for starting work or extending.
-- The build checks an optional time's default against its bounds, but can't check its age.

@@ -316,7 +316,9 @@ accepts Issued Sheet "$nested_optionals"
 refuses 'null would mean both none and a value that is null' Issued Sheet "import json
 $nested_optionals" '' 'Console.print(json.encode(permit.history))'
 
-# A private field's default can't pass for an answer either.
+# A private field's default has to be shown to the build, and can't pass for an answer either.
+refuses 'may read, build' Issued Sheet 'type Sheet { entry: Int? = none }
+Sheet is Form { may read }'
 refuses "$unanswered" Issued Sheet 'type Sheet { entry: Int? = 0 }
 Sheet is Form { may read, build }'
 
