@@ -191,6 +191,14 @@ pub fn Permit.attempt(
   @suspended_from = if next is :suspended { @stage } else { none }
   @stage = next
   @history.push(step)
+
+  // The new step leaves the earlier ones alone. A timed site's release is slower without this.
+  prove every index in 0..(old @history).size {
+    request_of_step(@history, index) == request_of_step(old @history, index)
+  }
+
+  // It's quicker again for being told where the new step leads.
+  prove stage_after(@history, @history.size) == next
 }
 
 // Lists what `attempt` would refuse, without moving the permit.
