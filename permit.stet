@@ -192,13 +192,15 @@ pub fn Permit.attempt(
   @stage = next
   @history.push(step)
 
-  // The new step leaves the earlier ones alone. A timed site's release is slower without this.
-  prove every index in 0..(old @history).size {
-    request_of_step(@history, index) == request_of_step(old @history, index)
+  // The new step leaves the earlier ones alone, and leads to `next`. Saying so makes a timed site's
+  // release quicker, but would slow an untimed one's.
+  prove if Site.time_limits is not none {
+    every index in 0..(old @history).size {
+      request_of_step(@history, index) == request_of_step(old @history, index)
+    }
   }
 
-  // It's quicker again for being told where the new step leads.
-  prove stage_after(@history, @history.size) == next
+  prove if Site.time_limits is not none { stage_after(@history, @history.size) == next }
 }
 
 // Lists what `attempt` would refuse, without moving the permit.
